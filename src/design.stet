@@ -26,11 +26,28 @@ pub data Sensitivity {
   wedge: Number = 0.0,
 }
 
-// The one measurement that the old module sorts a tray on.
-pub type SortKey = power | thickness | index | wedge
+pub type Measurement = power | thickness | index | wedge
 
-// One place in the barrel, which is filled from the tray of the same name.
-pub data Slot { name: Name, kind: Kind, sensitivity: Sensitivity, sort_by: SortKey = :thickness }
+// One place in the barrel, which is filled from the tray of the same name. The old module
+// sorts that tray on `sort_by`.
+pub data Slot {
+  name: Name,
+  kind: Kind,
+  sensitivity: Sensitivity,
+  sort_by: Measurement = :thickness,
+}
+
+// Whether the prediction or the sorting depends on this measurement of the tray's parts.
+pub fn Slot.needs(self, measurement: Measurement) -> Bool {
+  sensitivity = match measurement {
+    :power => @sensitivity.power
+    :thickness => @sensitivity.thickness
+    :index => @sensitivity.index
+    :wedge => @sensitivity.wedge
+  }
+
+  sensitivity != 0.0 or @sort_by == measurement
+}
 
 pub data Tolerances { focus: Tolerance, lopsidedness: Tolerance }
 

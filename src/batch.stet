@@ -1,0 +1,97 @@
+// A batch is a design together with the measured parts in each of its trays.
+import csv
+import ./design { Design, Name, Number, RotationStep, Slot, Tolerances }
+
+pub type Wedge = F64 where 0.0 <= it <= 1e6, "must be from 0 to 1000000"
+pub type Direction = F64 where -360.0 <= it <= 360.0, "must be from -360 to 360"
+
+// Each measurement is a deviation from the drawing. `wedge_angle` is the direction of the wedge, in
+// degrees clockwise from the mark on the part's rim.
+pub data Part {
+  serial: Name,
+  power: Number = 0.0,
+  thickness: Number = 0.0,
+  index: Number = 0.0,
+  wedge: Wedge = 0.0,
+  wedge_angle: Direction = 0.0,
+}
+
+pub data Tray { slot: Slot, parts: List<Part> }
+pub data Batch { tolerances: Tolerances, rotation_step: RotationStep, trays: List<Tray> }
+
+pub type Problem = unknown_tray(Text) | repeated_serial(Text) | unmeasured(Text)
+pub data InvalidRow { line: Int, problem: Problem }
+
+pub InvalidRow is Shown {
+  fn text(self) -> LogLine {
+    match @problem {
+      :unknown_tray(name) => "line {@line}: the design has no tray named {name}"
+      :repeated_serial(serial) => "line {@line}: the serial {serial} is listed twice"
+      :unmeasured(column) => "line {@line}: parts in this tray need a value for {column}"
+    }
+  }
+}
+
+data Row {
+  tray: Name,
+  serial: Name,
+  power: Number?,
+  thickness: Number?,
+  index: Number?,
+  wedge: Wedge?,
+  wedge_angle: Direction?,
+}
+
+Row is csv.Csv
+
+// Reads a CSV file that has a row for each part.
+pub fn parse(design: Design, text: Str) -> Batch {
+  var trays = design.slots.map(slot => Tray { slot, parts: [] })
+  var serials = Set<Text>(), reader = csv.named_reader(text, ',')
+  while reader.next() {
+    line = reader.line
+    row = reader.decode<Row>(csv.RecordOptions {
+      allow_missing: ["power", "thickness", "index", "wedge", "wedge_angle"],
+      trim_cells: true,
+    })
+
+    edit tray = trays.first_where(tray => tray.slot.name == row.tray)
+      else fail InvalidRow { line, problem: :unknown_tray(row.tray) }
+    if serials.has(row.serial) {
+      fail InvalidRow { line, problem: :repeated_serial(row.serial) }
+    }
+
+    serials.add(row.serial)
+    tray.parts.push(row.to_part(tray.slot) catch problem { fail InvalidRow { line, problem } })
+  }
+
+  Batch { tolerances: design.tolerances, rotation_step: design.rotation_step, trays }
+}
+
+fn Row.to_part(self, slot: Slot) -> Part {
+  // A blank is accepted only where the tray's sensitivity to it is zero.
+  claim if succeeds {
+    (@power == result.power or slot.sensitivity.power == 0.0)
+      and (@thickness == result.thickness or slot.sensitivity.thickness == 0.0)
+      and (@index == result.index or slot.sensitivity.index == 0.0)
+      and (@wedge == result.wedge or slot.sensitivity.wedge == 0.0)
+      and (@wedge_angle == result.wedge_angle or slot.sensitivity.wedge == 0.0 or @wedge == 0.0)
+  }
+
+  if @power is none and slot.needs(:power) { fail Problem.unmeasured("power") }
+  if @thickness is none and slot.needs(:thickness) { fail Problem.unmeasured("thickness") }
+  if @index is none and slot.needs(:index) { fail Problem.unmeasured("index") }
+  if @wedge is none and slot.needs(:wedge) { fail Problem.unmeasured("wedge") }
+  if @wedge_angle is none and slot.sensitivity.wedge != 0.0 and @wedge != 0.0 {
+    fail Problem.unmeasured("wedge_angle")
+  }
+
+  Part {
+    serial: @serial,
+    power: @power else 0.0,
+    thickness: @thickness else 0.0,
+    index: @index else 0.0,
+    wedge: @wedge else 0.0,
+    wedge_angle: @wedge_angle else 0.0,
+  }
+}
