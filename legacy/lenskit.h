@@ -1,0 +1,33 @@
+/* lenskit: predicts the errors of a lens assembly from its measured parts.
+ *
+ * This stands in for the factory's old module (see NOTES.md). It knows nothing of the command that
+ * calls it, and keeps no state. Errors are in microns, and angles in degrees clockwise.
+ */
+#ifndef LENSKIT_H
+#define LENSKIT_H
+
+#include <stddef.h>
+
+enum lk_measurement { LK_POWER, LK_THICKNESS, LK_INDEX, LK_WEDGE, LK_MEASUREMENTS };
+
+struct lk_part {
+  double measured[LK_MEASUREMENTS]; /* deviations from the drawing */
+  double wedge_angle;               /* from the mark on the part's rim */
+};
+
+/* A part in its place in the barrel. */
+struct lk_seat {
+  struct lk_part part;
+  double sensitivity[LK_MEASUREMENTS]; /* microns of error for each unit of a measurement */
+  double rotation;                     /* from the barrel's mark to the part's */
+};
+
+struct lk_prediction {
+  double focus;
+  double x, y;         /* how far the image is pushed toward 0 degrees, and toward 90 */
+  double lopsidedness; /* the length of (x, y) */
+};
+
+struct lk_prediction lk_predict(const struct lk_seat *seats, size_t count);
+
+#endif

@@ -1,0 +1,17 @@
+// A kit is the parts for one lens.
+import ./batch { Tray }
+
+pub type Degrees = Int where 0 <= it < 360
+
+// A part, by its position in its tray, and how far clockwise to rotate it.
+pub data Pick { part: Size, rotation: Degrees = 0 }
+
+// There's one entry for each tray, which is none if the kit takes nothing from it.
+pub data Kit { picks: List<Pick?> }
+
+// Whether the kit has an entry for each tray, and every part that it names exists.
+pub fn Kit.is_drawn_from(self, trays: [Tray]) -> Bool {
+  @picks.size == trays.size and every at, entry in @picks {
+    if entry is some(pick) { pick.part < trays[at].parts.size } else { true }
+  }
+}

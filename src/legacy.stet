@@ -1,0 +1,19 @@
+// The old C module, which is in legacy/. The glue in legacy.c answers this port.
+import ./batch { Tray }
+import ./design { Microns }
+import ./kit { Kit }
+
+pub type Distance = Microns where it >= 0
+
+// The errors of an assembled lens, to the nearest nanometer.
+pub data Prediction { focus: Microns, lopsidedness: Distance }
+
+// An error is too large to be held in Microns.
+pub data Overflow {}
+
+pub port Legacy {
+  // Returns one prediction for each kit. The C code indexes by the picks without testing them.
+  predict(trays: [Tray], kits: [Kit]) readonly -> List<Prediction> fails Overflow
+    require kits.all(kit => kit.is_drawn_from(trays))
+    guarded claim if succeeds { result.size == kits.size }
+}
