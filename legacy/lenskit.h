@@ -1,4 +1,5 @@
-/* lenskit: predicts the errors of a lens assembly from its measured parts.
+/* lenskit: predicts the errors of a lens assembly from its measured parts, and pairs parts
+ * in sorted order.
  *
  * This stands in for the factory's old module (see NOTES.md). It knows nothing of the command that
  * calls it, and keeps no state. Errors are in microns, and angles in degrees clockwise.
@@ -29,5 +30,22 @@ struct lk_prediction {
 };
 
 struct lk_prediction lk_predict(const struct lk_seat *seats, size_t count);
+
+struct lk_tray {
+  const struct lk_part *parts;
+  size_t count;
+  enum lk_measurement sort_by;
+  int is_required;
+};
+
+#define LK_NO_PART ((size_t)-1)
+
+/* As many kits as the shortest required tray can fill. */
+size_t lk_kit_count(const struct lk_tray *trays, size_t tray_count);
+
+/* Sorts each required tray from low to high, with equal parts in their own order, and gives the nth
+ * kit the nth part of each. Sets picks[kit * tray_count + tray] to that part's position, or to
+ * LK_NO_PART for an optional tray. Returns 0, or -1 if memory ran out. */
+int lk_pair_sorted(const struct lk_tray *trays, size_t tray_count, size_t *picks);
 
 #endif

@@ -2,6 +2,7 @@
 // files: legacy
 // cc: -Ilegacy legacy/lenskit.c -lm
 #include <math.h>
+#include <stdlib.h>
 #include "lenskit.h"
 #include "stet.h"
 
@@ -52,4 +53,41 @@ static StetOutcome legacy_predict(TrayList trays, KitList kits, StetOutcome ok(P
   }
 
   return ok(predictions);
+}
+
+static struct lk_tray to_tray(const Tray *tray) {
+  static const enum lk_measurement measurements[] = {
+      [Measurement_power] = LK_POWER, [Measurement_thickness] = LK_THICKNESS,
+      [Measurement_index] = LK_INDEX, [Measurement_wedge] = LK_WEDGE};
+
+  struct lk_part *parts = stet_allocate(tray->parts.size * sizeof *parts);
+  for (size_t i = 0; i < tray->parts.size; i++) parts[i] = to_part(&tray->parts.data[i]);
+  return (struct lk_tray){.parts = parts,
+                          .count = tray->parts.size,
+                          .sort_by = measurements[tray->slot.sort_by],
+                          .is_required = tray->slot.kind_ != Kind_shim};
+}
+
+static KitList legacy_pair_sorted(TrayList trays) {
+  struct lk_tray *converted = stet_allocate(trays.size * sizeof *converted);
+  for (size_t t = 0; t < trays.size; t++) converted[t] = to_tray(&trays.data[t]);
+
+  size_t kit_count = lk_kit_count(converted, trays.size);
+  size_t *picks = stet_allocate(kit_count * trays.size * sizeof *picks);
+  if (lk_pair_sorted(converted, trays.size, picks) != 0) abort();
+
+  KitList kits = {0};
+  for (size_t k = 0; k < kit_count; k++) {
+    Kit kit = {0};
+    for (size_t t = 0; t < trays.size; t++) {
+      size_t part = picks[k * trays.size + t];
+      PickOrNone pick = {0};
+      if (part != LK_NO_PART) pick = (PickOrNone){.is_some = true, .value = {.part = part}};
+      stet_push(&kit.picks, pick);
+    }
+
+    stet_push(&kits, kit);
+  }
+
+  return kits;
 }

@@ -16,4 +16,7 @@ pub port Legacy {
   predict(trays: [Tray], kits: [Kit]) readonly -> List<Prediction> fails Overflow
     require kits.all(kit => kit.is_drawn_from(trays))
     guarded claim if succeeds { result.size == kits.size }
+
+  // The old matching. It sorts each required tray, and doesn't rotate a part or add a shim.
+  pair_sorted(trays: [Tray]) readonly -> List<Kit>
 }

@@ -1,6 +1,6 @@
 // These tests call the real C code. The expected numbers were worked out by hand.
 import ./batch { Part }
-import ./design { Sensitivity, Slot }
+import ./design { Kind, Measurement, Sensitivity, Slot }
 import ./kit { Degrees, Pick }
 
 fn tray_of(take parts: List<Part>, sensitivity: Sensitivity) -> Tray {
@@ -64,4 +64,44 @@ test "a prediction is rounded to the nearest nanometer" {
 test "an error that's too large to hold is reported" {
   trays = List.filled(10_000, wedged(1e6, 0.0, sensitivity: 1e6))
   expect predict_first(trays, List.filled(trays.size, Degrees(0))) fails Overflow {}
+}
+
+// A tray whose parts have these values for `sort_by`, and the opposite order in everything else.
+fn sorted_on(sort_by: Measurement, kind: Kind, values: [u8]) -> Tray {
+  parts = values.map(value => {
+    var measured = [255.0 - F64(value); 4]
+    measured[Int(sort_by)] = F64(value)
+    Part {
+      serial: "P",
+      power: measured[0],
+      thickness: measured[1],
+      index: measured[2],
+      wedge: measured[3],
+    }
+  })
+
+  Tray { slot: Slot { name: "tray", kind, sensitivity: Sensitivity {}, sort_by }, parts }
+}
+
+test "the old matching pairs low with low, until a required tray runs out" {
+  trays = [
+    sorted_on(each(Measurement.all), :element, [30, 10, 20, 40]),
+    sorted_on(:thickness, :shim, [1]),
+    sorted_on(:thickness, :spacer, [7, 7, 5]),
+  ]
+
+  expect Legacy.pair_sorted(trays) == [
+    Kit { picks: [Pick { part: 1 }, none, Pick { part: 2 }] },
+    Kit { picks: [Pick { part: 2 }, none, Pick { part: 0 }] },
+    Kit { picks: [Pick { part: 0 }, none, Pick { part: 1 }] },
+  ]
+}
+
+test "the old matching agrees with a stable sort" (front: List<u8>, rear: List<u8>) {
+  kits = Legacy.pair_sorted([sorted_on(:power, :element, front), sorted_on(:index, :element, rear)])
+  expect kits.size == min(front.size, rear.size)
+  for at, values in [front, rear] {
+    order = List.filled_by(values.size, part => part).sorted_by(part => values[part])
+    for number, kit in kits { expect kit.picks[at] == Pick { part: order[number] } }
+  }
 }
