@@ -1,0 +1,30 @@
+// Small trays and batches for the tests. In these, every sensitivity is 1, so a measurement is also
+// its error in microns.
+import ./batch { Batch, Part, Tray }
+import ./design { Kind, RotationStep, Sensitivity, Slot, Tolerance, Tolerances }
+import ./kit { Kit, Pick }
+
+// Its parts' serials are the tray's name and 1, 2 and so on.
+pub fn tray_of(name: Str, kind: Kind, thicknesses: [F64]) -> Tray {
+  Tray {
+    slot: Slot { name, kind, sensitivity: Sensitivity { thickness: 1.0, wedge: 1.0 } },
+    parts: List.filled_by(thicknesses.size, at => Part {
+      serial: "{name}{at + 1}",
+      thickness: thicknesses[at],
+    }),
+  }
+}
+
+pub fn batch_of(
+  take trays: List<Tray>,
+  focus: Tolerance = 1,
+  lopsidedness: Tolerance = 1,
+  rotation_step: RotationStep = 90,
+) -> Batch {
+  Batch { tolerances: Tolerances { focus, lopsidedness }, rotation_step, trays }
+}
+
+// A kit of these parts, with none rotated.
+pub fn kit_of(parts: [Size?]) -> Kit {
+  Kit { picks: parts.map(entry => entry.map(part => Pick { part })) }
+}

@@ -1,0 +1,113 @@
+// A plan is a set of kits that can really be built, with the old module's prediction for each.
+// Kits come from C or from a search, and nothing is proved about either. So they're checked here,
+// and the claims say that no Plan can skip that check.
+import ./batch { Batch, Tray }
+import ./design { RotationStep, Tolerances }
+import ./kit { Kit, Pick }
+import ./legacy { Legacy, Prediction }
+
+pub type Plan {
+  pub readonly batch: read Batch,
+  pub readonly kits: List<Kit>,
+  pub readonly predictions: List<Prediction>,
+}
+  claim every kit in @kits { has_required_parts(kit, @batch.trays) }
+  claim every tray in 0..@batch.trays.size { uses_no_part_twice(@kits, tray) }
+  claim @predictions.size == @kits.size
+
+// A kit has one entry for each tray, so it can't hold two parts from the same one.
+spec fn has_required_parts(kit: Kit, trays: [Tray]) -> Bool {
+  kit.picks.size == trays.size and every at, tray in trays {
+    match kit.picks[at] {
+      some(pick) => pick.part < tray.parts.size
+      none => tray.slot.kind is :shim
+    }
+  }
+}
+
+spec fn uses_no_part_twice(kits: [Kit], tray: Int) -> Bool {
+  every later in 0..kits.size {
+    every earlier in 0..later {
+      not (kits[earlier].picks.get(tray) is some(some(a))
+        and kits[later].picks.get(tray) is some(some(b))
+        and a.part == b.part)
+    }
+  }
+}
+
+// Panics if the kits can't be built, since only a bug in a matching could cause that.
+pub fn Plan.judge(batch: Batch, kits: [Kit]) -> Plan {
+  claim if succeeds { identical(result.batch, batch) and result.kits == kits }
+  claim if succeeds {
+    Legacy.predict(batch.trays, kits) returned result.predictions
+  }
+
+  if not can_build(batch, kits) { panic("a matching proposed kits that can't be built") }
+  Plan { batch, kits, predictions: Legacy.predict(batch.trays, kits) }
+}
+
+fn can_build(batch: Batch, kits: [Kit]) -> Bool {
+  claim if result {
+    every kit in kits { has_required_parts(kit, batch.trays) }
+  }
+
+  claim if result {
+    every tray in 0..batch.trays.size { uses_no_part_twice(kits, tray) }
+  }
+
+  kits.all(kit => is_complete(kit, batch))
+    and every at in 0..batch.trays.size { has_no_repeats(kits, at) }
+}
+
+fn is_complete(kit: Kit, batch: Batch) -> Bool {
+  kit.is_drawn_from(batch.trays) and every at, tray in batch.trays {
+    match kit.picks[at] {
+      some(pick) if tray.slot.kind.can_rotate => pick.rotation % batch.rotation_step == 0
+      some(pick) => pick.rotation == 0
+      none => not tray.slot.kind.is_required
+    }
+  }
+}
+
+fn has_no_repeats(kits: [Kit], tray: Size) -> Bool {
+  claim if result { uses_no_part_twice(kits, tray) }
+
+  var used = Set<Int>()
+  for number, kit in kits {
+    invariant uses_no_part_twice(kits[..number], tray)
+    invariant every earlier in kits[..number] {
+      if earlier.picks.get(tray) is some(some(taken)) { used.has(taken.part) }
+    }
+
+    some(pick) = kit.picks[tray] else continue
+    if used.has(pick.part) { return false }
+    used.add(pick.part)
+  }
+
+  true
+}
+
+pub fn is_in_focus(prediction: Prediction, tolerances: Tolerances) -> Bool {
+  prediction.focus.abs() <= tolerances.focus
+}
+
+pub fn is_centered(prediction: Prediction, tolerances: Tolerances) -> Bool {
+  prediction.lopsidedness <= tolerances.lopsidedness
+}
+
+pub fn passes(prediction: Prediction, tolerances: Tolerances) -> Bool {
+  claim result == meets_every_tolerance(prediction, tolerances)
+
+  is_in_focus(prediction, tolerances) and is_centered(prediction, tolerances)
+}
+
+spec fn meets_every_tolerance(prediction: Prediction, tolerances: Tolerances) -> Bool {
+  -tolerances.focus <= prediction.focus <= tolerances.focus
+    and prediction.lopsidedness <= tolerances.lopsidedness
+}
+
+pub fn Plan.passing_count(self) -> Size {
+  claim result == @predictions.count(each => meets_every_tolerance(each, @batch.tolerances))
+
+  @predictions.count(prediction => passes(prediction, @batch.tolerances))
+}
