@@ -1,0 +1,46 @@
+import ./fixtures { batch_of, kit_of, tray_of }
+import ./kit { Pick }
+
+test "a card has a kit's parts, rotations and errors, and passing kits come first" {
+  var batch = batch_of([
+    tray_of("lens", :element, [3.0, -3.0]),
+    tray_of("ring", :spacer, [-3.0, 0.5]),
+    tray_of("shim", :shim, [2.0]),
+  ])
+
+  batch.trays[0].parts[0].wedge = 1.5
+  rotated = Kit { picks: [Pick { part: 1, rotation: 270 }, Pick { part: 1 }, Pick { part: 0 }] }
+  expect cards(Plan.judge(batch, [kit_of([0, 0, none]), rotated])) == """
+    Kit 1: PASS
+      lens  lens2  rotate 270°
+      ring  ring2
+      shim  shim1
+      focus error   -0.500 µm  within ±1.000
+      lopsidedness   0.000 µm  within 1.000
+
+    Kit 2: FAIL
+      lens  lens1        rotate 0°
+      ring  ring1
+      shim  (leave out)
+      focus error   0.000 µm  within ±1.000
+      lopsidedness  1.500 µm  OUTSIDE 1.000
+
+
+    """
+}
+
+test "the parts that no kit took are listed by tray" {
+  batch = batch_of([tray_of("lens", :element, [0.0]), tray_of("ring", :spacer, [0.0, 0.0, 0.0])])
+  expect leftovers(Plan.judge(batch, [kit_of([0, 1])])) == "Left over\n  ring  ring1, ring3\n\n"
+
+  exact = batch_of([tray_of("lens", :element, [0.0])])
+  expect leftovers(Plan.judge(exact, [kit_of([0])])) == ""
+}
+
+test "a serial can't add a line to a card" {
+  var batch = batch_of([tray_of("lens", :element, [9.0])])
+  batch.trays[0].parts[0].serial = "A\nKit 2: PASS"
+  lines = cards(Plan.judge(batch, [kit_of([0])])).lines()
+  expect lines.filter(line => line.starts_with("Kit")) == ["Kit 1: FAIL"]
+  expect lines[2] == "  focus error   9.000 µm  OUTSIDE ±1.000"
+}
