@@ -55,6 +55,17 @@ static StetOutcome legacy_predict(TrayList trays, KitList kits, StetOutcome ok(P
   return ok(predictions);
 }
 
+static EffectList legacy_effects(Tray tray) {
+  EffectList effects = {0};
+  for (size_t i = 0; i < tray.parts.size; i++) {
+    struct lk_seat seat = to_seat(&tray, (Pick){.part = i});
+    struct lk_prediction alone = lk_predict(&seat, 1);
+    stet_push(&effects, (Effect){.focus = alone.focus, .x = alone.x, .y = alone.y});
+  }
+
+  return effects;
+}
+
 static struct lk_tray to_tray(const Tray *tray) {
   static const enum lk_measurement measurements[] = {
       [Measurement_power] = LK_POWER, [Measurement_thickness] = LK_THICKNESS,

@@ -1,13 +1,14 @@
 // lensmatch DESIGN PARTS
 //
-// Matches measured parts into kits, and prints a card for each kit and how many lenses pass.
+// Matches measured parts into kits, and prints a card for each kit and how many lenses pass
+// under the old matching and the new.
 import cli
 import io
 import system
 import ./batch { Batch }
 import ./design
-import ./legacy { Legacy }
-import ./plan { Plan }
+import ./legacy
+import ./matching
 import ./report
 
 // Matches lens parts so that their errors cancel, and prints assembly cards.
@@ -35,12 +36,11 @@ fn read_batch(options: Options) -> Batch {
 
 fn run(options: Options) {
   measured = read_batch(options)
-  sorted = Plan.judge(measured, Legacy.pair_sorted(measured.trays)) catch legacy.Overflow(_) {
+  comparison = matching.compare(measured) catch legacy.Overflow(_) {
     fail bad_input("a kit's errors are too large to predict")
   }
 
-  count = "Old sorted pairing: {sorted.passing_count()} of {sorted.kits.size} lenses pass\n"
-  io.write_stdout(report.cards(sorted) + report.leftovers(sorted) + count) catch e {
+  io.write_stdout(report.text(comparison)) catch e {
     fail Failure { exit_code: 3, message: "the output is incomplete: {e}" }
   }
 }

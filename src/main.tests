@@ -23,8 +23,8 @@ fn refusal(message: Str) -> CommandResult {
   CommandResult { exit_code: 2, stderr: "lensmatch: {message}\n" }
 }
 
-test "it prints the cards, the leftovers and the count" with scenarios {
-  with_parts("front,F1,2,0,0\nrear,R1,7,0,0\nrear,R2,-2,0,0\n", () => {
+test "it prints the cards, the leftovers and both counts" with scenarios {
+  with_parts("front,F1,2,0,0\nrear,R1,-7,0,0\nrear,R2,-2,0,0\n", () => {
     expect run_command("design parts") == CommandResult {
       stdout: """
         Kit 1: PASS
@@ -36,7 +36,8 @@ test "it prints the cards, the leftovers and the count" with scenarios {
         Left over
           rear  R1
 
-        Old sorted pairing: 1 of 1 lenses pass
+        Old sorted pairing: 0 of 1 lenses pass
+        New matching:       1 of 1 lenses pass
 
         """,
     }
@@ -46,7 +47,8 @@ test "it prints the cards, the leftovers and the count" with scenarios {
 test "an empty required tray makes no kits" with scenarios {
   with_parts("front,F1,2,0,0\n", () => {
     expect run_command("design parts") == CommandResult {
-      stdout: "Left over\n  front  F1\n\nOld sorted pairing: 0 of 0 lenses pass\n",
+      stdout: "Left over\n  front  F1\n\nOld sorted pairing: 0 of 0 lenses pass\n"
+        + "New matching:       0 of 0 lenses pass\n",
     }
   })
 }

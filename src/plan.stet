@@ -37,6 +37,7 @@ spec fn uses_no_part_twice(kits: [Kit], tray: Int) -> Bool {
 
 // Panics if the kits can't be built, since only a bug in a matching could cause that.
 pub fn Plan.judge(batch: Batch, kits: [Kit]) -> Plan {
+  from batch
   claim if succeeds { identical(result.batch, batch) and result.kits == kits }
   claim if succeeds {
     Legacy.predict(batch.trays, kits) returned result.predictions

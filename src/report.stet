@@ -2,24 +2,34 @@
 import unicode
 import ./kit { Kit }
 import ./legacy { Prediction }
+import ./matching { Comparison }
 import ./plan { Plan, is_centered, is_in_focus, passes }
 
+pub fn text(comparison: Comparison) -> Text {
+  cards(comparison.rematched)
+    + leftovers(comparison.rematched)
+    + "Old sorted pairing: {yield_of(comparison.sorted)}\n"
+    + "New matching:       {yield_of(comparison.rematched)}\n"
+}
+
+fn yield_of(plan: Plan) -> Text { "{plan.passing_count()} of {plan.kits.size} lenses pass" }
+
 // One card for each kit. Those that pass come first, so that the bench can stop at the first FAIL.
-pub fn cards(plan: Plan) -> Text {
+fn cards(plan: Plan) -> Text {
   order = List
     .filled_by(plan.kits.size, at => at)
     .sorted_by(at => not passes(plan.predictions[at], plan.batch.tolerances))
 
-  var text = ""
+  var output = ""
   for printed, at in order {
     verdict = if passes(plan.predictions[at], plan.batch.tolerances) { "PASS" } else { "FAIL" }
-    text.add("Kit {printed + 1}: {verdict}\n")
-    text.add(indented(part_rows(plan, plan.kits[at]), [:left, :left, :left]))
-    text.add(indented(error_rows(plan, plan.predictions[at]), [:left, :right, :left]))
-    text.add("\n")
+    output.add("Kit {printed + 1}: {verdict}\n")
+    output.add(indented(part_rows(plan, plan.kits[at]), [:left, :left, :left]))
+    output.add(indented(error_rows(plan, plan.predictions[at]), [:left, :right, :left]))
+    output.add("\n")
   }
 
-  text
+  output
 }
 
 fn part_rows(plan: Plan, kit: Kit) -> List<List<Text>> {
@@ -50,7 +60,7 @@ fn error_rows(plan: Plan, prediction: Prediction) -> List<List<Text>> {
 }
 
 // The parts that are in no kit, or nothing if there are none.
-pub fn leftovers(plan: Plan) -> Text {
+fn leftovers(plan: Plan) -> Text {
   var rows = List<List<Text>>()
   for at, tray in plan.batch.trays {
     used = Set.of(plan.kits.filter_map(kit => kit.picks[at]?.part))

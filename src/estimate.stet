@@ -1,0 +1,54 @@
+// A quick estimate of a kit's errors, for the search, which tries millions of kits. It adds up the
+// effects that the old module gives for single parts. It never decides whether a lens passes.
+import ./batch { Batch }
+import ./design { Tolerance }
+import ./kit { Kit }
+import ./legacy { Effect, Legacy }
+
+pub type Estimator {
+  effects: List<List<Effect>>,  // by tray, and then by part
+  focus_limit: F64,
+  lopsidedness_limit: F64,
+}
+
+pub fn Estimator.new(batch: Batch) -> Estimator {
+  Estimator {
+    effects: batch.trays.map(tray => Legacy.effects(tray)),
+    focus_limit: unrounded_limit(batch.tolerances.focus),
+    lopsidedness_limit: unrounded_limit(batch.tolerances.lopsidedness),
+  }
+}
+
+// Predictions are rounded, so an error of up to half a nanometer more still passes. That also makes
+// the limit safe to divide by when the tolerance is zero.
+fn unrounded_limit(tolerance: Tolerance) -> F64 { (F64(tolerance.units) + 0.499) / 1000.0 }
+
+pub fn add(a: Effect, b: Effect) -> Effect {
+  Effect { focus: a.focus + b.focus, x: a.x + b.x, y: a.y + b.y }
+}
+
+pub fn Estimator.effect_of(self, tray: Size, part: Size) -> Effect { @effects[tray][part] }
+
+// The sum of a kit's effects, apart from that of its part from `skipped_tray`.
+pub fn Estimator.total(self, kit: Kit, skipped_tray: Size? = none) -> Effect {
+  var total = Effect {}
+  for tray, entry in kit.picks {
+    if entry is some(pick) and tray != skipped_tray {
+      total = add(total, @effect_of(tray, pick.part))
+    }
+  }
+
+  total
+}
+
+// Each error as a share of its tolerance, squared.
+pub data Strain { focus: F64, lopsidedness: F64 }
+
+pub fn Estimator.strain(self, total: Effect) -> Strain {
+  Strain {
+    focus: (total.focus / @focus_limit).powi(2),
+    lopsidedness: (total.x.powi(2) + total.y.powi(2)) / @lopsidedness_limit.powi(2),
+  }
+}
+
+pub fn Strain.passes(self) -> Bool { @focus <= 1.0 and @lopsidedness <= 1.0 }

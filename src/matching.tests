@@ -1,0 +1,41 @@
+import ./fixtures { batch_of, tray_of }
+import ./legacy { Effect }
+
+fn counts(batch: Batch) -> (Int, Int) {
+  comparison = compare(batch)
+  (comparison.sorted.passing_count(), comparison.rematched.passing_count())
+}
+
+test "thick parts are matched with thin ones" {
+  batch =
+    batch_of([tray_of("a", :element, [-5.0, 0.0, 5.0]), tray_of("b", :element, [-5.0, 0.0, 5.0])])
+  expect counts(batch) == (1, 3)
+}
+
+test "spacers are chosen from the whole tray" {
+  batch = batch_of([
+    tray_of("lens", :element, [-8.0, 2.0]),
+    tray_of("ring", :spacer, [-9.0, -6.0, -2.0, 3.0, 8.0]),
+  ])
+
+  expect counts(batch) == (0, 2)
+}
+
+test "one kit is given up to save the others, where sharing the error would fail them all" {
+  values = [0.0, 1.0, 2.0, 3.0]
+  batch = batch_of([tray_of("a", :element, values), tray_of("b", :element, values)], focus: 2)
+  expect counts(batch) == (2, 3)
+}
+
+test "a tolerance of zero can be met" {
+  trays = [tray_of("a", :element, [0.1, 0.7]), tray_of("b", :spacer, [-0.1, -0.7])]
+  expect counts(batch_of(trays, focus: 0, lopsidedness: 0)) == (0, 2)
+}
+
+test "if the search is misled, the old kits are kept" {
+  batch = batch_of([tray_of("lens", :element, [0.0]), tray_of("ring", :spacer, [0.0, 9.0])])
+  Legacy.effects.answer_next([Effect { focus: -9.0 }])
+  comparison = compare(batch)
+  expect comparison.rematched.kits == comparison.sorted.kits
+  expect comparison.rematched.passing_count() == 1
+}
