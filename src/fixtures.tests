@@ -15,6 +15,11 @@ pub fn tray_of(name: Str, kind: Kind, thicknesses: [F64]) -> Tray {
   }
 }
 
+// A tray of one part, which is perfect but for its wedge.
+pub fn wedged(name: Str, kind: Kind, wedge: F64, wedge_angle: F64) -> Tray {
+  Tray { ..tray_of(name, kind, []), parts: [Part { serial: "{name}1", wedge, wedge_angle }] }
+}
+
 pub fn batch_of(
   take trays: List<Tray>,
   focus: Tolerance = 1,

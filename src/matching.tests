@@ -1,4 +1,4 @@
-import ./fixtures { batch_of, tray_of }
+import ./fixtures { batch_of, tray_of, wedged }
 import ./legacy { Effect }
 
 fn counts(batch: Batch) -> (Int, Int) {
@@ -30,6 +30,18 @@ test "one kit is given up to save the others, where sharing the error would fail
 test "a tolerance of zero can be met" {
   trays = [tray_of("a", :element, [0.1, 0.7]), tray_of("b", :spacer, [-0.1, -0.7])]
   expect counts(batch_of(trays, focus: 0, lopsidedness: 0)) == (0, 2)
+}
+
+test "an element is rotated against a spacer's wedge, and the spacer stays still" {
+  batch = batch_of([wedged("ring", :spacer, 5.0, 10.0), wedged("lens", :element, 5.0, 100.0)])
+  expect counts(batch) == (0, 1)
+  expect compare(batch).rematched.kits[0].picks.map(pick => pick?.rotation) == [0, 90]
+}
+
+test "nothing is rotated if the step is a full turn" {
+  trays = [wedged("a", :element, 5.0, 0.0), wedged("b", :element, 5.0, 0.0)]
+  expect counts(batch_of(trays, rotation_step: 180)) == (0, 1)
+  expect counts(batch_of(trays, rotation_step: 360)) == (0, 0)
 }
 
 test "if the search is misled, the old kits are kept" {

@@ -2,28 +2,44 @@
 // part has a cost of its own, so the best way to deal out the tray is an assignment problem.
 import graph
 import ./batch { Batch }
-import ./estimate { Estimator, Strain, add }
+import ./design { RotationStep }
+import ./estimate { Estimator, Strain, add, direction, opposing_rotation }
 import ./kit { Kit, Pick }
 
 // Rematches each required tray once.
 pub fn sweep(edit kits: [Kit], batch: Batch, estimator: Estimator) {
   for at, tray in batch.trays {
-    if tray.slot.kind.is_required { rematch_tray(edit kits, at, tray.parts.size, estimator) }
+    if not tray.slot.kind.is_required { continue }
+    step = if tray.slot.kind.can_rotate { batch.rotation_step } else { 360 }
+    rematch_tray(edit kits, at, tray.parts.size, step, estimator)
   }
 }
 
-fn rematch_tray(edit kits: [Kit], tray: Size, part_count: Size, estimator: Estimator) {
-  var costs = List<u32>()
+fn rematch_tray(
+  edit kits: [Kit],
+  tray: Size,
+  part_count: Size,
+  step: RotationStep,
+  estimator: Estimator,
+) {
+  directions =
+    List.filled_by(part_count, part => direction(estimator.effect_of(tray, Pick { part })))
+
+  // Both have a row for each kit, and a column for each part at its best rotation in that kit.
+  var picks = List<Pick>(), costs = List<u32>()
   for kit in kits {
     rest = estimator.total(kit, skipped_tray: tray)
+    rest_direction = direction(rest)
     for part in 0..part_count {
-      costs.push(cost(estimator.strain(add(rest, estimator.effect_of(tray, part)))))
+      pick = Pick { part, rotation: opposing_rotation(directions[part], rest_direction, step) }
+      picks.push(pick)
+      costs.push(cost(estimator.strain(add(rest, estimator.effect_of(tray, pick)))))
     }
   }
 
-  for at, column in graph.min_cost_assignment(kits.size, part_count, costs) {
-    part = column else panic("a required tray has a part for every kit")
-    kits[at].picks[tray] = Pick { part: Size(part) }
+  for row, assigned in graph.min_cost_assignment(kits.size, part_count, costs) {
+    column = assigned else panic("a required tray has a part for every kit")
+    kits[row].picks[tray] = picks[row * part_count + column]
   }
 }
 
