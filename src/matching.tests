@@ -1,4 +1,4 @@
-import ./fixtures { batch_of, tray_of, wedged }
+import ./fixtures { batch_of, kit_of, tray_of, wedged }
 import ./legacy { Effect }
 
 fn counts(batch: Batch) -> (Int, Int) {
@@ -42,6 +42,18 @@ test "nothing is rotated if the step is a full turn" {
   trays = [wedged("a", :element, 5.0, 0.0), wedged("b", :element, 5.0, 0.0)]
   expect counts(batch_of(trays, rotation_step: 180)) == (0, 1)
   expect counts(batch_of(trays, rotation_step: 360)) == (0, 0)
+}
+
+test "a shim goes only to a kit that needs it" {
+  batch = batch_of([tray_of("lens", :element, [-10.0, -0.9]), tray_of("shim", :shim, [0.9, 10.0])])
+  expect counts(batch) == (1, 2)
+  expect Set.of(compare(batch).rematched.kits) == Set.of([kit_of([0, 1]), kit_of([1, none])])
+}
+
+test "running out of shims doesn't limit the number of kits" {
+  lenses = tray_of("lens", :element, [-10.0, -10.0, 0.0])
+  expect counts(batch_of([lenses, tray_of("shim", :shim, [10.0])])) == (1, 2)
+  expect counts(batch_of([lenses, tray_of("shim", :shim, [])])) == (1, 1)
 }
 
 test "if the search is misled, the old kits are kept" {
