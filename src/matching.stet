@@ -1,5 +1,6 @@
 // The old matching and the new one. The search only proposes kits: the old module's prediction
 // decides whether they're kept.
+import random
 import ./batch { Batch }
 import ./estimate { Estimator }
 import ./legacy { Legacy }
@@ -10,7 +11,8 @@ pub type Comparison { pub readonly sorted: Plan, pub readonly rematched: Plan }
   // The new matching never yields fewer passing lenses.
   claim @rematched.passing_count() >= @sorted.passing_count()
 
-const sweeps = 8
+// On trial batches, four times as many rounds saved only one or two more lenses in a hundred.
+const max_rounds = 40
 
 pub fn compare(batch: Batch) -> Comparison {
   claim if succeeds {
@@ -20,11 +22,28 @@ pub fn compare(batch: Batch) -> Comparison {
   claim if succeeds { Legacy.pair_sorted(batch.trays) returned result.sorted.kits }
 
   sorted = Plan.judge(batch, Legacy.pair_sorted(batch.trays))
-  var kits = copy sorted.kits
-  estimator = Estimator.new(batch)
-  for _ in 0..sweeps { search.sweep(edit kits, batch, estimator) }
+  Comparison { rematched: rematch(batch, sorted), sorted }
+}
 
-  proposed = Plan.judge(batch, kits)
-  is_no_worse = proposed.passing_count() >= sorted.passing_count()
-  Comparison { rematched: if is_no_worse { proposed } else { sorted }, sorted }
+fn rematch(batch: Batch, take start: Plan) -> Plan {
+  claim if succeeds { result.passing_count() >= (old start).passing_count() }
+  claim if succeeds and identical((old start).batch, batch) { identical(result.batch, batch) }
+
+  estimator = Estimator.new(batch)
+  var rng = random.new(1)  // The seed is fixed, so that a batch always gets the same cards.
+  var kits = copy start.kits, best = start
+  for _ in 0..max_rounds {
+    if best.passing_count() == kits.size { break }
+    search.rescue(edit kits, batch, estimator, edit rng)
+    best = better(best, Plan.judge(batch, kits))
+  }
+
+  kits = copy best.kits
+  search.polish(edit kits, batch, estimator)
+  better(best, Plan.judge(batch, kits))
+}
+
+// A tie goes to the proposal, which has had more work on its margins.
+fn better(take best: Plan, take proposed: Plan) -> Plan {
+  if proposed.passing_count() >= best.passing_count() { proposed } else { best }
 }

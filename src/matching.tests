@@ -56,6 +56,21 @@ test "running out of shims doesn't limit the number of kits" {
   expect counts(batch_of([lenses, tray_of("shim", :shim, [])])) == (1, 1)
 }
 
+test "a shim isn't wasted on a kit that fails anyway" {
+  batch = batch_of([tray_of("lens", :element, [-100.0]), tray_of("shim", :shim, [98.0])])
+  expect compare(batch).rematched.kits == [kit_of([0, none])]
+}
+
+test "three wedges are set in a triangle, which turning one at a time from the start can't find" {
+  trays = ["a", "b", "c"].map(name => wedged(name, :element, 5.0, 0.0))
+  expect counts(batch_of(trays, rotation_step: 60)) == (0, 1)
+}
+
+test "kits that already pass are given more margin" {
+  batch = batch_of([tray_of("lens", :element, [0.0]), tray_of("ring", :spacer, [-0.9, 0.1])])
+  expect compare(batch).rematched.predictions[0].focus == 0.1
+}
+
 test "if the search is misled, the old kits are kept" {
   batch = batch_of([tray_of("lens", :element, [0.0]), tray_of("ring", :spacer, [0.0, 9.0])])
   Legacy.effects.answer_next([Effect { focus: -9.0 }])

@@ -1,19 +1,63 @@
 // Improves kits one tray at a time. With the other trays held still, each pairing of a kit with a
 // part has a cost of its own, so the best way to deal out the tray is an assignment problem.
 import graph
+import random
 import ./batch { Batch }
 import ./design { RotationStep }
 import ./estimate { Estimator, Strain, add, direction, opposing_rotation }
 import ./kit { Kit, Pick }
 
-// Rematches each tray once.
-pub fn sweep(edit kits: [Kit], batch: Batch, estimator: Estimator) {
-  for tray in 0..batch.trays.size { rematch_tray(edit kits, tray, batch, estimator) }
+// While kits are being rescued, one that passes gives up its margin to help the others, and shims
+// are nearly free. Polishing wins the margins back, and takes out the shims that aren't needed.
+table Goal | margin_weight: F64 | shim_cost: F64 {
+  rescue   | 0.01               | 0.01
+  polish   | 1.0                | 100.0
 }
 
-fn rematch_tray(edit kits: [Kit], tray: Size, batch: Batch, estimator: Estimator) {
+const sweeps_per_round = 2
+
+// Rematching soon reaches kits that no single tray can improve. So a round first scrambles the kits
+// that fail, which have nothing to lose.
+pub fn rescue(edit kits: [Kit], batch: Batch, estimator: Estimator, edit rng: random.Rng) {
+  scramble_failures(edit kits, batch, estimator, edit rng)
+  rematch(edit kits, :rescue, batch, estimator)
+}
+
+pub fn polish(edit kits: [Kit], batch: Batch, estimator: Estimator) {
+  rematch(edit kits, :polish, batch, estimator)
+}
+
+// Deals the failing kits' parts out among them at random, and at random rotations.
+fn scramble_failures(edit kits: [Kit], batch: Batch, estimator: Estimator, edit rng: random.Rng) {
+  failing = List
+    .filled_by(kits.size, at => at)
+    .filter(at => not estimator.strain(estimator.total(kits[at])).passes())
+
+  for tray in 0..batch.trays.size {
+    step = rotation_step(batch, tray)
+    var entries = failing.map(at => kits[at].picks[tray])
+    rng.shuffle(edit entries)
+    for dealt, at in failing {
+      rotation = rng.below(360 / step) * step
+      kits[at].picks[tray] = entries[dealt].map(pick => Pick { ..pick, rotation })
+    }
+  }
+}
+
+// A step of a full turn leaves only the rotation 0.
+fn rotation_step(batch: Batch, tray: Size) -> RotationStep {
+  if batch.trays[tray].slot.kind.can_rotate { batch.rotation_step } else { 360 }
+}
+
+fn rematch(edit kits: [Kit], goal: Goal, batch: Batch, estimator: Estimator) {
+  for _ in 0..sweeps_per_round {
+    for tray in 0..batch.trays.size { rematch_tray(edit kits, tray, goal, batch, estimator) }
+  }
+}
+
+fn rematch_tray(edit kits: [Kit], tray: Size, goal: Goal, batch: Batch, estimator: Estimator) {
   kind = batch.trays[tray].slot.kind
-  step: RotationStep = if kind.can_rotate { batch.rotation_step } else { 360 }
+  step = rotation_step(batch, tray)
   part_count = batch.trays[tray].parts.size
   directions =
     List.filled_by(part_count, part => direction(estimator.effect_of(tray, Pick { part })))
@@ -29,11 +73,11 @@ fn rematch_tray(edit kits: [Kit], tray: Size, batch: Batch, estimator: Estimator
       pick = Pick { part, rotation: opposing_rotation(directions[part], rest_direction, step) }
       strain = estimator.strain(add(rest, estimator.effect_of(tray, pick)))
       picks.push(pick)
-      costs.push(cost(strain, adds_shim: not kind.is_required))
+      costs.push(goal.cost(strain, adds_shim: not kind.is_required))
     }
 
     picks.grow_by(blank_count, none)
-    costs.grow_by(blank_count, cost(estimator.strain(rest), adds_shim: false))
+    costs.grow_by(blank_count, goal.cost(estimator.strain(rest), adds_shim: false))
   }
 
   columns = part_count + blank_count
@@ -43,15 +87,14 @@ fn rematch_tray(edit kits: [Kit], tray: Size, batch: Batch, estimator: Estimator
   }
 }
 
-const failure_cost = 100.0
-const shim_cost = 2.0  // This is more than a kit that already passes could gain.
-const cost_units = 100_000.0
+const failure_cost = 1000.0
+const cost_units = 1e6
 
 // Failing costs far more than anything else. The rest draws every kit toward no error at all, and
 // is a logarithm so that a hopeless kit doesn't take the parts that would save a near miss.
-fn cost(strain: Strain, adds_shim: Bool) -> u32 {
-  penalty = if strain.passes() { 0.0 } else { failure_cost }
-  surcharge = if adds_shim { shim_cost } else { 0.0 }
-  total = penalty + surcharge + (1.0 + strain.focus + strain.lopsidedness).ln()
+fn Goal.cost(self, strain: Strain, adds_shim: Bool) -> u32 {
+  error = (1.0 + strain.focus + strain.lopsidedness).ln()
+  var total = if strain.passes() { error * @margin_weight } else { error + failure_cost }
+  if adds_shim { total += @shim_cost }
   u32((total * cost_units).to_int() else panic("measurements are bounded, so a strain is finite"))
 }
