@@ -74,3 +74,5 @@ pub fn Estimator.strain(self, total: Effect) -> Strain {
 }
 
 pub fn Strain.passes(self) -> Bool { @focus <= 1.0 and @lopsidedness <= 1.0 }
+
+pub fn Estimator.passes(self, kit: Kit) -> Bool { @strain(@total(kit)).passes() }

@@ -15,3 +15,13 @@ pub fn Kit.is_drawn_from(self, trays: [Tray]) -> Bool {
     if entry is some(pick) { pick.part < trays[at].parts.size } else { true }
   }
 }
+
+// The positions of a tray's parts that none of the kits has, in order.
+pub fn unused_parts(kits: [Kit], tray: Size, part_count: Size) -> List<Size> {
+  var is_used = List.filled(part_count, false)
+  for kit in kits {
+    if kit.picks[tray] is some(pick) { is_used[pick.part] = true }
+  }
+
+  List.filled_by(part_count, part => Size(part)).filter(part => not is_used[part])
+}

@@ -39,7 +39,7 @@ fn rematch(batch: Batch, take start: Plan) -> Plan {
   }
 
   kits = copy best.kits
-  search.polish(edit kits, batch, estimator)
+  search.polish(edit kits, batch, estimator, edit rng)
   better(best, Plan.judge(batch, kits))
 }
 

@@ -1,6 +1,6 @@
 // The text that the command prints.
 import unicode
-import ./kit { Kit }
+import ./kit { Kit, unused_parts }
 import ./legacy { Prediction }
 import ./matching { Comparison }
 import ./plan { Plan, is_centered, is_in_focus, passes }
@@ -63,12 +63,7 @@ fn error_rows(plan: Plan, prediction: Prediction) -> List<List<Text>> {
 fn leftovers(plan: Plan) -> Text {
   var rows = List<List<Text>>()
   for at, tray in plan.batch.trays {
-    used = Set.of(plan.kits.filter_map(kit => kit.picks[at]?.part))
-    var serials = List<Text>()
-    for position, part in tray.parts {
-      if not used.has(position) { serials.push(part.serial) }
-    }
-
+    serials = unused_parts(plan.kits, at, tray.parts.size).map(part => tray.parts[part].serial)
     if not serials.is_empty() { rows.push([tray.slot.name, serials.join(", ")]) }
   }
 

@@ -5,6 +5,7 @@ import random
 import ./batch { Batch }
 import ./design { RotationStep }
 import ./estimate { Estimator, Strain, add, direction, opposing_rotation }
+import ./groups { Group }
 import ./kit { Kit, Pick }
 
 // While kits are being rescued, one that passes gives up its margin to help the others, and shims
@@ -15,23 +16,22 @@ table Goal | margin_weight: F64 | shim_cost: F64 {
 }
 
 const sweeps_per_round = 2
+const max_group_kits = 100
 
 // Rematching soon reaches kits that no single tray can improve. So a round first scrambles the kits
 // that fail, which have nothing to lose.
-pub fn rescue(edit kits: [Kit], batch: Batch, estimator: Estimator, edit rng: random.Rng) {
+pub fn rescue(edit kits: List<Kit>, batch: Batch, estimator: Estimator, edit rng: random.Rng) {
   scramble_failures(edit kits, batch, estimator, edit rng)
-  rematch(edit kits, :rescue, batch, estimator)
+  rematch(edit kits, :rescue, batch, estimator, edit rng)
 }
 
-pub fn polish(edit kits: [Kit], batch: Batch, estimator: Estimator) {
-  rematch(edit kits, :polish, batch, estimator)
+pub fn polish(edit kits: List<Kit>, batch: Batch, estimator: Estimator, edit rng: random.Rng) {
+  rematch(edit kits, :polish, batch, estimator, edit rng)
 }
 
 // Deals the failing kits' parts out among them at random, and at random rotations.
 fn scramble_failures(edit kits: [Kit], batch: Batch, estimator: Estimator, edit rng: random.Rng) {
-  failing = List
-    .filled_by(kits.size, at => at)
-    .filter(at => not estimator.strain(estimator.total(kits[at])).passes())
+  failing = List.filled_by(kits.size, at => at).filter(at => not estimator.passes(kits[at]))
 
   for tray in 0..batch.trays.size {
     step = rotation_step(batch, tray)
@@ -49,28 +49,39 @@ fn rotation_step(batch: Batch, tray: Size) -> RotationStep {
   if batch.trays[tray].slot.kind.can_rotate { batch.rotation_step } else { 360 }
 }
 
-fn rematch(edit kits: [Kit], goal: Goal, batch: Batch, estimator: Estimator) {
-  for _ in 0..sweeps_per_round {
-    for tray in 0..batch.trays.size { rematch_tray(edit kits, tray, goal, batch, estimator) }
-  }
+fn rematch(
+  edit kits: List<Kit>,
+  goal: Goal,
+  batch: Batch,
+  estimator: Estimator,
+  edit rng: random.Rng,
+) {
+  var dealt = groups.split(replace(edit kits, []), batch, max_group_kits, edit rng)
+  dealt.parallel_each((_, edit group) => {
+    for _ in 0..sweeps_per_round {
+      if goal is :rescue and group.kits.all(kit => estimator.passes(kit)) { break }
+      for tray in 0..batch.trays.size { rematch_tray(edit group, tray, goal, batch, estimator) }
+    }
+  })
+
+  for group in take dealt { kits.append(group.kits) }
 }
 
-fn rematch_tray(edit kits: [Kit], tray: Size, goal: Goal, batch: Batch, estimator: Estimator) {
+fn rematch_tray(edit group: Group, tray: Size, goal: Goal, batch: Batch, estimator: Estimator) {
   kind = batch.trays[tray].slot.kind
   step = rotation_step(batch, tray)
-  part_count = batch.trays[tray].parts.size
-  directions =
-    List.filled_by(part_count, part => direction(estimator.effect_of(tray, Pick { part })))
+  parts = group.parts[tray]
+  directions = parts.map(part => direction(estimator.effect_of(tray, Pick { part })))
 
   // There's a row for each kit, and a column for each part at its best rotation in that kit. In an
   // optional tray, there are also enough columns for every kit to take nothing.
-  blank_count = if kind.is_required { 0 } else { kits.size }
+  blank_count = if kind.is_required { 0 } else { group.kits.size }
   var picks = List<Pick?>(), costs = List<u32>()
-  for kit in kits {
+  for kit in group.kits {
     rest = estimator.total(kit, skipped_tray: tray)
     rest_direction = direction(rest)
-    for part in 0..part_count {
-      pick = Pick { part, rotation: opposing_rotation(directions[part], rest_direction, step) }
+    for column, part in parts {
+      pick = Pick { part, rotation: opposing_rotation(directions[column], rest_direction, step) }
       strain = estimator.strain(add(rest, estimator.effect_of(tray, pick)))
       picks.push(pick)
       costs.push(goal.cost(strain, adds_shim: not kind.is_required))
@@ -80,10 +91,10 @@ fn rematch_tray(edit kits: [Kit], tray: Size, goal: Goal, batch: Batch, estimato
     costs.grow_by(blank_count, goal.cost(estimator.strain(rest), adds_shim: false))
   }
 
-  columns = part_count + blank_count
-  for row, assigned in graph.min_cost_assignment(kits.size, columns, costs) {
+  columns = parts.size + blank_count
+  for row, assigned in graph.min_cost_assignment(group.kits.size, columns, costs) {
     column = assigned else panic("there's a column for every kit")
-    kits[row].picks[tray] = picks[row * columns + column]
+    group.kits[row].picks[tray] = picks[row * columns + column]
   }
 }
 
