@@ -1,3 +1,5 @@
+import ./batch { Tray }
+import ./design { Sensitivity }
 import ./fixtures { batch_of, kit_of, tray_of, wedged }
 import ./legacy { Effect }
 
@@ -77,4 +79,51 @@ test "if the search is misled, the old kits are kept" {
   comparison = compare(batch)
   expect comparison.rematched.kits == comparison.sorted.kits
   expect comparison.rematched.passing_count() == 1
+}
+
+type Small = Int where -4 <= it <= 4
+type Quarter = Int where 0 <= it < 4
+data Glass { thickness: Small, wedge: Quarter, direction: Quarter }
+
+fn glass_tray(name: Str, glasses: [Glass]) -> Tray {
+  var tray = tray_of(name, :element, glasses.map(glass => F64(glass.thickness)))
+  for at, glass in glasses {
+    tray.parts[at].wedge = F64(glass.wedge)
+    tray.parts[at].wedge_angle = F64(glass.direction * 90)
+  }
+
+  tray
+}
+
+// At some quarter turn the two wedges are opposed, so only their sizes matter.
+fn can_pass(a: Glass, b: Glass) -> Bool {
+  (a.thickness + b.thickness).abs() <= 1 and (a.wedge - b.wedge).abs() <= 1
+}
+
+// Tries every way to pair two trays.
+fn most_that_can_pass(front: [Glass], rear: [Glass]) -> Int {
+  first = front.first() else return 0
+  var most = 0
+  for at, partner in rear {
+    others = rear[..at] + rear[at + 1..]
+    most = max(most, Int(can_pass(first, partner)) + most_that_can_pass(front[1..], others))
+  }
+
+  most
+}
+
+test "with two trays, the matching is the best there is" (front: [Glass; 4], rear: [Glass; 5]) {
+  (_, count) = counts(batch_of([glass_tray("front", front), glass_tray("rear", rear)]))
+  expect count == most_that_can_pass(front, rear)
+}
+
+test "the most extreme measurements and tolerances can be matched" {
+  var trays = [tray_of("a", :element, [-1e6, 1e-300, 1e6]), tray_of("b", :shim, [1e6, -1e6])]
+  for edit tray in trays {
+    tray.slot.sensitivity = Sensitivity { power: 1e6, thickness: -1e6, index: 1e6, wedge: -1e6 }
+    tray.parts[0].wedge = 1e6
+  }
+
+  expect counts(batch_of(trays, focus: 0, lopsidedness: 0)) == (1, 2)
+  expect counts(batch_of(trays, focus: 9e15, lopsidedness: 9e15)) == (3, 3)
 }

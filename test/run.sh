@@ -6,6 +6,7 @@ examples=$(dirname "$0")/../examples
 "$PROGRAM" "$examples/triplet.json" "$examples/triplet.csv" > out
 test "$(grep -c '^Kit ' out)" = 12
 grep -qx 'Old sorted pairing: 2 of 12 lenses pass' out
+grep -qx 'New matching:       12 of 12 lenses pass' out
 
 code=0
 "$PROGRAM" "$examples/triplet.json" missing 2> err || code=$?
