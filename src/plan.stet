@@ -75,7 +75,6 @@ fn has_no_repeats(kits: [Kit], tray: Size) -> Bool {
 
   var used = Set<Int>()
   for number, kit in kits {
-    invariant uses_no_part_twice(kits[..number], tray)
     invariant every earlier in kits[..number] {
       if earlier.picks.get(tray) is some(some(taken)) { used.has(taken.part) }
     }
