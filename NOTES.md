@@ -17,3 +17,19 @@
 5. Both matchings are judged by the old module's prediction, for the very parts and rotations that
    they chose.
 6. A measurement that matters is never guessed.
+
+## Other rules
+- There are as many kits as the shortest required tray has parts, so an empty one means no kits.
+- The old pairing sorts from low to high, keeps ties in the file's order, and leaves the highest parts
+  of a longer tray unused. It rotates nothing and adds no shims.
+- Predictions are rounded to the nearest nanometer before they're judged, so a card's numbers always
+  agree with its verdict. A lens that's exactly on a tolerance passes.
+- Kits that fail get cards too, marked FAIL and printed after those that pass. Unused parts come next.
+- The search puts the number of passing lenses first, then using few shims, and then small errors. So
+  it may put the worst parts together in one failing kit.
+- The same files always give the same cards.
+- Measurements and sensitivities are within ±1,000,000, so that the arithmetic stays finite. A wedge
+  isn't negative, and its angle is within ±360.
+- A design needs a tray of elements, and its trays' names differ. An unknown field in it is refused.
+- Other columns in the parts file are ignored, and so are spaces around a cell. Names and serials are
+  case-sensitive.
