@@ -72,7 +72,7 @@ matching. With six trays, 1,000 kits take about 0.2 s and 100,000 about 20 s on 
 **Checked on every run,** by a check that's proved to let no breach through and can't be skipped. A
 breach would stop the program before it printed a card.
 - Each kit has exactly one part from every required tray.
-- No two kits have the same row of the parts file.
+- No two kits take the same part from a tray.
 
 **Only tested:** the C code's arithmetic and sorting, reading the files (including refusing a
 repeated serial), that rotations are whole steps (also checked on every run), that as many kits are
