@@ -69,14 +69,11 @@ pub fn parse(design: Design, text: Str) -> Batch {
 }
 
 fn Row.to_part(self, slot: Slot) -> Part {
-  // A blank is accepted only where the tray's sensitivity to it is zero.
-  claim if succeeds {
-    (@power == result.power or slot.sensitivity.power == 0.0)
-      and (@thickness == result.thickness or slot.sensitivity.thickness == 0.0)
-      and (@index == result.index or slot.sensitivity.index == 0.0)
-      and (@wedge == result.wedge or slot.sensitivity.wedge == 0.0)
-      and (@wedge_angle == result.wedge_angle or slot.sensitivity.wedge == 0.0 or @wedge == 0.0)
-  }
+  // A row is refused exactly when it lacks something that the prediction or the sorting depends on.
+  claim fails == lacks_a_needed_value(self, slot)
+
+  // Whatever was measured is kept, whether or not it's needed.
+  claim if succeeds { keeps_every_value(result, self) }
 
   if @power is none and slot.needs(:power) { fail Problem.unmeasured("power") }
   if @thickness is none and slot.needs(:thickness) { fail Problem.unmeasured("thickness") }
@@ -94,4 +91,22 @@ fn Row.to_part(self, slot: Slot) -> Part {
     wedge: @wedge else 0.0,
     wedge_angle: @wedge_angle else 0.0,
   }
+}
+
+// This doesn't call `Slot.needs`, so that a slip there can't change the rule too.
+spec fn lacks_a_needed_value(row: Row, slot: Slot) -> Bool {
+  (row.power is none and (slot.sensitivity.power != 0.0 or slot.sort_by is :power))
+    or (row.thickness is none and (slot.sensitivity.thickness != 0.0 or slot.sort_by is :thickness))
+    or (row.index is none and (slot.sensitivity.index != 0.0 or slot.sort_by is :index))
+    or (row.wedge is none and (slot.sensitivity.wedge != 0.0 or slot.sort_by is :wedge))
+    or (row.wedge_angle is none and slot.sensitivity.wedge != 0.0 and row.wedge != 0.0)
+}
+
+spec fn keeps_every_value(part: Part, row: Row) -> Bool {
+  part.serial == row.serial
+    and (row.power is none or row.power == part.power)
+    and (row.thickness is none or row.thickness == part.thickness)
+    and (row.index is none or row.index == part.index)
+    and (row.wedge is none or row.wedge == part.wedge)
+    and (row.wedge_angle is none or row.wedge_angle == part.wedge_angle)
 }

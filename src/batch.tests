@@ -1,4 +1,5 @@
-import ./design { Sensitivity }
+import ./design { Measurement, Sensitivity }
+import ./legacy { Legacy }
 
 const lens = Slot {
   name: "lens",
@@ -51,6 +52,59 @@ test "a measurement that matters can't be left blank" {
   expect problem_in("lens,L1,1,1,1,,1").ends_with("for wedge")
   expect problem_in("lens,L1,1,1,1,1,").ends_with("for wedge_angle")
   expect problem_in("lens,L1,1,1,1,0,") == "no problem"  // No wedge has no direction.
+}
+
+fn design_of(slot: Slot) -> Design { Design { ..singlet, slots: [slot] } }
+
+test "a tray that's only sorted on a measurement still needs it, and is sorted by it" {
+  sort_by = each(Measurement.all)
+  sorted_only = design_of(Slot { ..lens, sensitivity: Sensitivity {}, sort_by })
+  rows = "tray,serial,{sort_by.name}\nlens,L1,3\nlens,L2,1\nlens,L3,2\n"
+  kits = Legacy.pair_sorted(parse(sorted_only, rows).trays)
+  expect kits.map(kit => kit.picks[0]?.part) == [1, 2, 0]
+  expect parse(sorted_only, rows + "lens,L4,\n") fails InvalidRow {
+    line: 5,
+    problem: :unmeasured(sort_by.name),
+  }
+}
+
+// The old module's order for a tray, and its predictions, if the first part has these cells.
+fn old_results(slot: Slot, cells: [Text]) -> Text {
+  rows = "lens,L1,{cells.join(",")}\nlens,L2,2,2,2,2,2\n"
+  var trays = parse(design_of(slot), header + rows).trays
+
+  // A wedge's angle only shows beside another wedge.
+  fixed = Part { serial: "F", wedge: 1.0 }
+  trays.push(Tray { slot: lens, parts: [fixed, fixed] })
+  kits = Legacy.pair_sorted(trays)
+  "{kits} {Legacy.predict(trays, kits)}"
+}
+
+test "a blank is refused exactly when its value could change what the old module does" {
+  slot = Slot {
+    ..lens,
+    sensitivity: Sensitivity {
+      power: each(0.0, -1.0),
+      thickness: each(0.0, -1.0),
+      index: each(0.0, -1.0),
+      wedge: each(0.0, -1.0),
+    },
+    sort_by: each(Measurement.all),
+  }
+
+  for column in 0..5 {
+    var cells: List<Text> = ["1", "1", "1", "1", "1"]
+    cells[column] = "0"
+    if_low = old_results(slot, cells)
+    cells[column] = "90"
+    if old_results(slot, cells) == if_low {
+      cells[column] = ""
+      expect old_results(slot, cells) == if_low
+    } else {
+      cells[column] = ""
+      expect old_results(slot, cells) fails InvalidRow { line: 2, problem: :unmeasured(_) }
+    }
+  }
 }
 
 test "a column can be left out only if no part needs it" {
