@@ -101,7 +101,7 @@ pub fn passes(prediction: Prediction, tolerances: Tolerances) -> Bool {
   is_in_focus(prediction, tolerances) and is_centered(prediction, tolerances)
 }
 
-spec fn meets_every_tolerance(prediction: Prediction, tolerances: Tolerances) -> Bool {
+pub spec fn meets_every_tolerance(prediction: Prediction, tolerances: Tolerances) -> Bool {
   -tolerances.focus <= prediction.focus <= tolerances.focus
     and prediction.lopsidedness <= tolerances.lopsidedness
 }

@@ -1,9 +1,11 @@
 // The text that the command prints.
 import unicode
-import ./kit { Kit, unused_parts }
+import ./batch { Tray }
+import ./design { Tolerances }
+import ./kit { Pick, unused_parts }
 import ./legacy { Prediction }
 import ./matching { Comparison }
-import ./plan { Plan, is_centered, is_in_focus, passes }
+import ./plan { Plan, is_centered, is_in_focus, meets_every_tolerance, passes }
 
 pub fn text(comparison: Comparison) -> Text {
   cards(comparison.rematched)
@@ -22,35 +24,69 @@ fn cards(plan: Plan) -> Text {
 
   var output = ""
   for printed, at in order {
-    verdict = if passes(plan.predictions[at], plan.batch.tolerances) { "PASS" } else { "FAIL" }
-    output.add("Kit {printed + 1}: {verdict}\n")
-    output.add(indented(part_rows(plan, plan.kits[at]), [:left, :left, :left]))
-    output.add(indented(error_rows(plan, plan.predictions[at]), [:left, :right, :left]))
+    card = card_for(plan, at)
+    output.add("Kit {printed + 1}: {card.verdict}\n")
+    output.add(indented(card.parts, [:left, :left, :left]))
+    output.add(indented(card.errors, [:left, :right, :left]))
     output.add("\n")
   }
 
   output
 }
 
-fn part_rows(plan: Plan, kit: Kit) -> List<List<Text>> {
-  var rows = List<List<Text>>()
-  for at, tray in plan.batch.trays {
-    var row: List<Text> = [tray.slot.name]
-    if kit.picks[at] is some(pick) {
-      row.push(tray.parts[pick.part].serial)
-      if tray.slot.kind.can_rotate { row.push("rotate {pick.rotation}°") }
-    } else {
-      row.push("(leave out)")
-    }
+// What a card says, before it's laid out in columns.
+data Card { verdict: Text, parts: List<List<Text>>, errors: List<List<Text>> }
 
-    rows.push(row)
+fn card_for(plan: Plan, number: Size) -> Card {
+  require number < plan.kits.size
+  spec prediction = plan.predictions[number]
+  spec tolerances = plan.batch.tolerances
+  claim result.verdict
+    == if meets_every_tolerance(prediction, tolerances) { "PASS" } else { "FAIL" }
+
+  // The card has the parts and the errors of the kit that its verdict is for.
+  claim result.parts.size == plan.batch.trays.size
+  claim every at, tray in plan.batch.trays {
+    result.parts[at] == part_row(tray, plan.kits[number].picks[at])
   }
 
-  rows
+  claim result.errors == error_rows(prediction, tolerances)
+
+  // A card never contradicts its verdict.
+  claim (result.verdict == "PASS") == result.errors.all(row => row[2].starts_with("within"))
+
+  trays = plan.batch.trays
+  Card {
+    verdict: if passes(plan.predictions[number], plan.batch.tolerances) { "PASS" } else { "FAIL" },
+    parts: List.filled_by(trays.size, at => part_row(trays[at], plan.kits[number].picks[at])),
+    errors: error_rows(plan.predictions[number], plan.batch.tolerances),
+  }
 }
 
-fn error_rows(plan: Plan, prediction: Prediction) -> List<List<Text>> {
-  tolerances = plan.batch.tolerances
+fn part_row(tray: Tray, entry: Pick?) -> List<Text> {
+  claim result == match entry {
+    some(pick) if tray.slot.kind is :element => [
+      tray.slot.name,
+      tray.parts[pick.part].serial,
+      "rotate {pick.rotation}°",
+    ]
+    some(pick) => [tray.slot.name, tray.parts[pick.part].serial]
+    none => [tray.slot.name, "(leave out)"]
+  }
+
+  pick = entry else return [tray.slot.name, "(leave out)"]
+  var row: List<Text> = [tray.slot.name, tray.parts[pick.part].serial]
+  if tray.slot.kind.can_rotate { row.push("rotate {pick.rotation}°") }
+  row
+}
+
+fn error_rows(prediction: Prediction, tolerances: Tolerances) -> List<List<Text>> {
+  // Each row says "within" exactly when its own error is.
+  claim result[0][2].starts_with("within")
+    == (-tolerances.focus <= prediction.focus <= tolerances.focus)
+  claim result[1][2].starts_with("within") == (prediction.lopsidedness <= tolerances.lopsidedness)
+  claim result[0][1] == "{prediction.focus} µm" and result[1][1] == "{prediction.lopsidedness} µm"
+
   focus = if is_in_focus(prediction, tolerances) { "within" } else { "OUTSIDE" }
   lopsidedness = if is_centered(prediction, tolerances) { "within" } else { "OUTSIDE" }
   [

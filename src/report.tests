@@ -1,5 +1,5 @@
 import ./fixtures { batch_of, kit_of, tray_of }
-import ./kit { Pick }
+import ./kit { Kit }
 
 test "a card has a kit's parts, rotations and errors, and passing kits come first" {
   var batch = batch_of([
@@ -27,6 +27,28 @@ test "a card has a kit's parts, rotations and errors, and passing kits come firs
 
 
     """
+}
+
+// The verdict, and what's said of each error, for a lens whose tolerances are ±5 and 2.
+fn findings(focus: F64, lopsidedness: F64) -> Text {
+  var lens = tray_of("lens", :element, [focus])
+  lens.parts[0].wedge = lopsidedness
+  batch = batch_of([lens], focus: 5, lopsidedness: 2)
+  cards(Plan.judge(batch, [kit_of([0])]))
+    .words()
+    .filter(word => word is "PASS" | "FAIL" | "within" | "OUTSIDE")
+    .join(" ")
+}
+
+test findings {
+  5.0, 2.0      => "PASS within within"
+  -5.0, 0.0     => "PASS within within"
+  -5.0004, 0.0  => "PASS within within"
+  5.001, 0.0    => "FAIL OUTSIDE within"
+  -5.001, 0.0   => "FAIL OUTSIDE within"
+  -900.0, 2.0   => "FAIL OUTSIDE within"
+  0.0, 2.001    => "FAIL within OUTSIDE"
+  -5.001, 2.001 => "FAIL OUTSIDE OUTSIDE"
 }
 
 test "the parts that no kit took are listed by tray" {
