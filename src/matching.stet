@@ -4,7 +4,7 @@ import random
 import ./batch { Batch }
 import ./estimate { Estimator }
 import ./legacy { Legacy }
-import ./plan { Plan }
+import ./plan { Plan, was_predicted }
 import ./search
 
 pub type Comparison { pub readonly sorted: Plan, pub readonly rematched: Plan }
@@ -21,6 +21,11 @@ pub fn compare(batch: Batch) -> Comparison {
 
   claim if succeeds { Legacy.pair_sorted(batch.trays) returned result.sorted.kits }
 
+  // Both counts come from the old module's predictions for their own kits.
+  claim if succeeds {
+    was_predicted(result.sorted) and was_predicted(result.rematched)
+  }
+
   sorted = Plan.judge(batch, Legacy.pair_sorted(batch.trays))
   Comparison { rematched: rematch(batch, sorted), sorted }
 }
@@ -28,11 +33,14 @@ pub fn compare(batch: Batch) -> Comparison {
 fn rematch(batch: Batch, take start: Plan) -> Plan {
   claim if succeeds { result.passing_count() >= (old start).passing_count() }
   claim if succeeds and identical((old start).batch, batch) { identical(result.batch, batch) }
+  claim if succeeds { identical(result, old start) or was_predicted(result) }
 
   estimator = Estimator.new(batch)
   var rng = random.new(1)  // The seed is fixed, so that a batch always gets the same cards.
   var kits = copy start.kits, best = start
   for _ in 0..max_rounds {
+    invariant identical(best, old start) or was_predicted(best)
+
     if best.passing_count() == kits.size { break }
     search.rescue(edit kits, batch, estimator, edit rng)
     best = better(best, Plan.judge(batch, kits))

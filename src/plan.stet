@@ -35,13 +35,19 @@ spec fn uses_no_part_twice(kits: [Kit], tray: Int) -> Bool {
   }
 }
 
+// Whether the old module was asked about these very kits, and gave these predictions. This is about
+// calls, which a type's claim can't see, so each function that passes a Plan on claims it.
+pub spec fn was_predicted(plan: Plan) -> Bool {
+  any Legacy.predict(trays, kits) returned predictions {
+    identical(trays, plan.batch.trays) and kits == plan.kits and predictions == plan.predictions
+  }
+}
+
 // Panics if the kits can't be built, since only a bug in a matching could cause that.
 pub fn Plan.judge(batch: Batch, kits: [Kit]) -> Plan {
   from batch
   claim if succeeds { identical(result.batch, batch) and result.kits == kits }
-  claim if succeeds {
-    Legacy.predict(batch.trays, kits) returned result.predictions
-  }
+  claim if succeeds { was_predicted(result) }
 
   if not can_build(batch, kits) { panic("a matching proposed kits that can't be built") }
   Plan { batch, kits, predictions: Legacy.predict(batch.trays, kits) }
