@@ -11,6 +11,17 @@ import ./legacy
 import ./matching
 import ./report
 
+// The only output, apart from --help, is the report on a comparison of the batch that was read. So
+// what `compare` claims is true of what's printed.
+claim before io.write_stdout(output) {
+  any matching.compare(compared) returned comparison {
+    output == report.text(comparison).bytes
+      and any batch.parse(_, _) returned parsed { identical(parsed, compared) }
+  }
+}
+
+claim never uses Stdout except [io.write_stdout, cli.read, cli.report]
+
 // Matches lens parts so that their errors cancel, and prints assembly cards.
 data Options {
   design: cli.File,  // a JSON file of trays, sensitivities and tolerances
@@ -35,6 +46,8 @@ fn read_batch(options: Options) -> Batch {
 }
 
 fn run(options: Options) {
+  claim if succeeds { io.write_stdout returned _ }
+
   measured = read_batch(options)
   comparison = matching.compare(measured) catch legacy.Overflow(_) {
     fail bad_input("a kit's errors are too large to predict")

@@ -63,6 +63,23 @@ test "bad input prints no cards, and the message names the file" with scenarios 
   })
 }
 
+test "an error that's too large to predict prints no cards" with scenarios {
+  with_parts("", () => {
+    names = List.filled_by(10_000, at => "t{at}")
+    trays = names.map(name => {
+      `{ "name": "NAME", "kind": "element", "sensitivity": { "thickness": 1e6 } },`.replace(
+        "NAME",
+        name,
+      )
+    })
+
+    write_file("design", doublet.replace(`"trays": [`, `"trays": [` + trays.join("")))
+    rows = names.map(name => "{name},{name},1e6,,\n").join("")
+    write_file("parts", header + rows + "front,F1,2,0,0\nrear,R1,-2,0,0\n")
+    expect run_command("design parts") == refusal("a kit's errors are too large to predict")
+  })
+}
+
 test "output that's lost is reported" with scenarios {
   with_parts("front,F1,2,0,0\n", () => {
     process = start_command("design parts")
