@@ -44,28 +44,96 @@ data Row {
 
 Row is csv.Csv
 
+// No two positions hold the same serial, in one tray or in two.
+pub spec fn has_unique_serials(trays: [Tray]) -> Bool {
+  every a in 0..trays.size {
+    every b in 0..trays.size {
+      every i in 0..trays[a].parts.size {
+        every j in 0..trays[b].parts.size {
+          trays[a].parts[i].serial != trays[b].parts[j].serial or (a == b and i == j)
+        }
+      }
+    }
+  }
+}
+
 // Reads a CSV file that has a row for each part.
 pub fn parse(design: Design, text: Str) -> Batch {
-  var trays = design.slots.map(slot => Tray { slot, parts: [] })
-  var serials = Set<Text>(), reader = csv.named_reader(text, ',')
+  claim if succeeds { has_unique_serials(result.trays) }
+
+  // No row is dropped, changed or filled in by a guess.
+  claim if succeeds {
+    every csv.Reader.decode<Row>(_, _) returned row { holds_row(result.trays, row) }
+  }
+
+  // The tolerances, sensitivities and kinds of tray that the rules speak of are the design's.
+  claim if succeeds {
+    result.tolerances == design.tolerances
+      and result.rotation_step == design.rotation_step
+      and has_slots(result.trays, design.slots)
+  }
+
+  var intake = Intake.new(design.slots), reader = csv.named_reader(text, ',')
   while reader.next() {
-    line = reader.line
+    invariant has_slots(intake.trays, design.slots)
+    invariant every csv.Reader.decode<Row>(_, _) returned earlier {
+      holds_row(intake.trays, earlier)
+    }
+
     row = reader.decode<Row>(csv.RecordOptions {
       allow_missing: ["power", "thickness", "index", "wedge", "wedge_angle"],
       trim_cells: true,
     })
 
-    edit tray = trays.first_where(tray => tray.slot.name == row.tray)
-      else fail InvalidRow { line, problem: :unknown_tray(row.tray) }
-    if serials.has(row.serial) {
-      fail InvalidRow { line, problem: :repeated_serial(row.serial) }
-    }
-
-    serials.add(row.serial)
-    tray.parts.push(row.to_part(tray.slot) catch problem { fail InvalidRow { line, problem } })
+    intake.add(row) catch problem { fail InvalidRow { line: reader.line, problem } }
   }
 
-  Batch { tolerances: design.tolerances, rotation_step: design.rotation_step, trays }
+  Batch {
+    tolerances: design.tolerances,
+    rotation_step: design.rotation_step,
+    trays: take intake.trays,
+  }
+}
+
+// The row's part is in the tray that it names, as it was measured, and with all that the tray
+// needs.
+spec fn holds_row(trays: [Tray], row: Row) -> Bool {
+  any tray in trays {
+    tray.slot.name == row.tray
+      and not lacks_a_needed_value(row, tray.slot)
+      and any part in tray.parts { keeps_every_value(part, row) }
+  }
+}
+
+spec fn has_slots(trays: [Tray], slots: [Slot]) -> Bool {
+  trays.size == slots.size and every at, slot in slots { identical(trays[at].slot, slot) }
+}
+
+// The trays while they're being filled, and the serials that have been seen.
+type Intake { trays: List<Tray>, serials: Set<Text> }
+  claim has_unique_serials(@trays)
+  claim every tray in @trays {
+    every part in tray.parts { @serials.has(part.serial) }
+  }
+
+fn Intake.new(slots: [Slot]) -> Intake {
+  Intake { trays: slots.map(slot => Tray { slot, parts: [] }), serials: Set() }
+}
+
+fn Intake.add(edit self, row: Row) {
+  claim if succeeds { holds_row(@trays, row) }
+
+  // No earlier row is lost.
+  claim every earlier: Row {
+    if holds_row(old @trays, earlier) { holds_row(@trays, earlier) }
+  }
+
+  edit tray =
+    @trays.first_where(tray => tray.slot.name == row.tray) else fail Problem.unknown_tray(row.tray)
+  if @serials.has(row.serial) { fail Problem.repeated_serial(row.serial) }
+
+  tray.parts.push(row.to_part(tray.slot))
+  @serials.add(row.serial)
 }
 
 fn Row.to_part(self, slot: Slot) -> Part {

@@ -120,6 +120,30 @@ test "a serial can't be listed twice, in one tray or in two" {
   expect problem_in("ring,A,,1,,,\nlens,A,1,1,1,1,1") == "line 3: the serial A is listed twice"
 }
 
+data Listing { is_lens: Bool, number: Int } where 0 <= number < 12
+
+test "a file is refused at its first repeated serial, and otherwise keeps its order" (
+  listings: List<Listing>,
+) {
+  var rows: Text = header, lenses = List<Name>(), rings = List<Name>()
+  for at, listing in listings {
+    serial = "S{listing.number}"
+    rows.add("{if listing.is_lens { "lens" } else { "ring" }},{serial},1,1,1,1,1\n")
+    if lenses.has(serial) or rings.has(serial) {
+      expect parse(singlet, rows) fails InvalidRow {
+        line: at + 2,
+        problem: :repeated_serial(serial),
+      }
+
+      return
+    }
+
+    if listing.is_lens { lenses.push(serial) } else { rings.push(serial) }
+    expect parse(singlet, rows).trays.map(tray => tray.parts.map(part => part.serial))
+      == [lenses, rings]
+  }
+}
+
 test "a row that makes no sense is refused" {
   expect problem_in("rign,R1,,1,,,") == "line 2: the design has no tray named rign"
   expect problem_in("ring,,,1,,,").contains("serial")

@@ -9,6 +9,7 @@ import ./batch { Batch }
 import ./design
 import ./legacy
 import ./matching
+import ./plan { uses_no_serial_twice }
 import ./report
 
 // The only output, apart from --help, is the report on a comparison of the batch that was read. So
@@ -18,6 +19,11 @@ claim before io.write_stdout(output) {
     output == report.text(comparison).bytes
       and any batch.parse(_, _) returned parsed { identical(parsed, compared) }
   }
+}
+
+// No serial is on two cards, or twice on one.
+claim before report.text(comparison) {
+  uses_no_serial_twice(comparison.rematched.kits, comparison.rematched.batch.trays)
 }
 
 claim never uses Stdout except [io.write_stdout, cli.read, cli.report]

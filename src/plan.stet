@@ -1,7 +1,7 @@
 // A plan is a set of kits that can really be built, with the old module's prediction for each.
 // Kits come from C or from a search, and nothing is proved about either. So they're checked here,
 // and the claims say that no Plan can skip that check.
-import ./batch { Batch, Tray }
+import ./batch { Batch, Tray, has_unique_serials }
 import ./design { RotationStep, Tolerances }
 import ./kit { Kit, Pick }
 import ./legacy { Legacy, Prediction }
@@ -13,6 +13,7 @@ pub type Plan {
 }
   claim every kit in @kits { has_required_parts(kit, @batch.trays) }
   claim every tray in 0..@batch.trays.size { uses_no_part_twice(@kits, tray) }
+  claim if has_unique_serials(@batch.trays) { uses_no_serial_twice(@kits, @batch.trays) }
   claim @predictions.size == @kits.size
 
 // A kit has one entry for each tray, so it can't hold two parts from the same one.
@@ -33,6 +34,27 @@ spec fn uses_no_part_twice(kits: [Kit], tray: Int) -> Bool {
         and a.part == b.part)
     }
   }
+}
+
+// No serial is asked for twice, by one kit or by two.
+pub spec fn uses_no_serial_twice(kits: [Kit], trays: [Tray]) -> Bool {
+  every j in 0..kits.size {
+    every k in 0..kits.size {
+      every a in 0..trays.size {
+        every b in 0..trays.size {
+          if serial_in(kits[j], trays, a) is some(serial)
+              and serial_in(kits[k], trays, b) == serial {
+            j == k and a == b
+          }
+        }
+      }
+    }
+  }
+}
+
+spec fn serial_in(kit: Kit, trays: [Tray], at: Int) -> Text? {
+  pick = try (try kit.picks.get(at))
+  (try (try trays.get(at)).parts.get(pick.part)).serial
 }
 
 // Whether the old module was asked about these very kits, and gave these predictions. This is about
