@@ -33,3 +33,6 @@
 - A design needs a tray of elements, and its trays' names differ. An unknown field in it is refused.
 - Other columns in the parts file are ignored, and so are spaces around a cell. Names and serials are
   case-sensitive.
+- Serials that differ only in invisible characters, in the kind or number of spaces between words or
+  around them, or in how an accent is encoded are the same serial, so a file can't list both. A serial
+  that a card would show as nothing, or as "(leave out)", is refused.

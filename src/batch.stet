@@ -1,5 +1,6 @@
 // A batch is a design together with the measured parts in each of its trays.
 import csv
+import unicode
 import ./design { Design, Name, Number, RotationStep, Slot, Tolerances }
 
 pub type Wedge = F64 where 0.0 <= it <= 1e6, "must be from 0 to 1000000"
@@ -19,7 +20,7 @@ pub data Part {
 pub data Tray { slot: Slot, parts: List<Part> }
 pub data Batch { tolerances: Tolerances, rotation_step: RotationStep, trays: List<Tray> }
 
-pub type Problem = unknown_tray(Text) | repeated_serial(Text) | unmeasured(Text)
+pub type Problem = unknown_tray(Text) | repeated_serial(Text) | unreadable_serial | unmeasured(Text)
 pub data InvalidRow { line: Int, problem: Problem }
 
 pub InvalidRow is Shown {
@@ -27,6 +28,7 @@ pub InvalidRow is Shown {
     match @problem {
       :unknown_tray(name) => "line {@line}: the design has no tray named {name}"
       :repeated_serial(serial) => "line {@line}: the serial {serial} is listed twice"
+      :unreadable_serial => "line {@line}: on a card, this serial would look like no part at all"
       :unmeasured(column) => "line {@line}: parts in this tray need a value for {column}"
     }
   }
@@ -109,11 +111,11 @@ spec fn has_slots(trays: [Tray], slots: [Slot]) -> Bool {
   trays.size == slots.size and every at, slot in slots { identical(trays[at].slot, slot) }
 }
 
-// The trays while they're being filled, and the serials that have been seen.
+// The trays while they're being filled, and the appearance of each serial that has been seen.
 type Intake { trays: List<Tray>, serials: Set<Text> }
   claim has_unique_serials(@trays)
   claim every tray in @trays {
-    every part in tray.parts { @serials.has(part.serial) }
+    every part in tray.parts { @serials.has(appearance(part.serial)) }
   }
 
 fn Intake.new(slots: [Slot]) -> Intake {
@@ -130,10 +132,26 @@ fn Intake.add(edit self, row: Row) {
 
   edit tray =
     @trays.first_where(tray => tray.slot.name == row.tray) else fail Problem.unknown_tray(row.tray)
-  if @serials.has(row.serial) { fail Problem.repeated_serial(row.serial) }
+  serial = appearance(row.serial)
+  if serial == "" or serial == no_part { fail Problem.unreadable_serial }
+  if @serials.has(serial) { fail Problem.repeated_serial(row.serial) }
 
   tray.parts.push(row.to_part(tray.slot))
-  @serials.add(row.serial)
+  @serials.add(serial)
+}
+
+// What a card says in place of a serial, for a tray that the kit takes nothing from.
+pub const no_part = "(leave out)"
+
+// A serial as it looks on a card. The bench can't see a no-break space or a zero-width mark that a
+// spreadsheet left behind, so two serials that differ only in those are one part.
+fn appearance(serial: Str) -> Text {
+  var visible = ""
+  for c in unicode.format_table([[serial]], [:left]).chars {
+    if not unicode.is_default_ignorable(c) { visible.push_char(c) }
+  }
+
+  unicode.nfc(unicode.words(visible).join(" "))
 }
 
 fn Row.to_part(self, slot: Slot) -> Part {

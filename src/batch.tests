@@ -120,6 +120,35 @@ test "a serial can't be listed twice, in one tray or in two" {
   expect problem_in("ring,A,,1,,,\nlens,A,1,1,1,1,1") == "line 3: the serial A is listed twice"
 }
 
+test "two serials that look the same on a card are one serial" {
+  (first, second) = each(
+    ("A", "A\u{a0}"),
+    ("A", "\u{200e}A"),
+    ("AB", "A\u{200b}B"),
+    ("A B", "A\u{a0}B"),
+    ("A B", "A  B"),
+    ("\u{e9}", "e\u{301}"),
+    ("A\u{1}", "A\u{2}"),
+  )
+
+  expect parse(singlet, header + "ring,{first},,1,,,\nring,{second},,2,,,") fails InvalidRow {
+    line: 3,
+    problem: :repeated_serial(second),
+  }
+}
+
+test "serials that can be told apart are accepted" {
+  second = each("ae", "A E", "A\u{c9}", "AE.", "0AE")
+  expect problem_in("ring,AE,,1,,,\nring,{second},,2,,,") == "no problem"
+}
+
+test "a serial can't look like no part at all" {
+  expect problem_in("ring,{each("\u{a0}", "\u{a0}\u{200b}")},,1,,,")
+    == "serial: can't be blank, on line 2"
+  expect problem_in("ring,{each("\u{200e}", "\u{a0}\u{ad}", "(leave out)")},,1,,,")
+    == "line 2: on a card, this serial would look like no part at all"
+}
+
 data Listing { is_lens: Bool, number: Int } where 0 <= number < 12
 
 test "a file is refused at its first repeated serial, and otherwise keeps its order" (

@@ -1,6 +1,6 @@
 // The text that the command prints.
 import unicode
-import ./batch { Tray }
+import ./batch { Tray, no_part }
 import ./design { Tolerances }
 import ./kit { Pick, unused_parts }
 import ./legacy { Prediction }
@@ -71,10 +71,10 @@ fn part_row(tray: Tray, entry: Pick?) -> List<Text> {
       "rotate {pick.rotation}°",
     ]
     some(pick) => [tray.slot.name, tray.parts[pick.part].serial]
-    none => [tray.slot.name, "(leave out)"]
+    none => [tray.slot.name, no_part]
   }
 
-  pick = entry else return [tray.slot.name, "(leave out)"]
+  pick = entry else return [tray.slot.name, no_part]
   var row: List<Text> = [tray.slot.name, tray.parts[pick.part].serial]
   if tray.slot.kind.can_rotate { row.push("rotate {pick.rotation}°") }
   row
