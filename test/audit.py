@@ -14,10 +14,11 @@ from cmath import rect
 from pathlib import Path
 
 TRIPLET = (Path(__file__).resolve().parent.parent / "examples/triplet.json").read_text()
-COLUMNS = ["tray", "serial", "power", "thickness", "index", "wedge", "wedge_angle"]
+MEASUREMENTS = ["power", "thickness", "index", "wedge"]
+COLUMNS = ["tray", "serial", *MEASUREMENTS, "wedge_angle"]
 
 
-def make_part(rng, tray, number):
+def make_triplet_part(rng, tray, number):
     part = {"tray": tray["name"], "serial": f"{tray['name']}-{number}"}
     if tray["kind"] == "shim":
         return part | {"thickness": round(rng.choice([10, 20, 30]) + rng.gauss(0, 0.3), 1)}
@@ -32,20 +33,51 @@ def make_part(rng, tray, number):
     }
 
 
+def make_trays(rng):
+    """Returns trays of any kinds in any order, each with its own sensitivities and sorting."""
+    kinds = ["element"] + rng.choices(["element", "spacer", "shim"], k=rng.randrange(6))
+    rng.shuffle(kinds)
+    trays = []
+    for number, kind in enumerate(kinds):
+        sensitivity = {name: rng.choice([-2, -0.5, 0, 1, 1.5]) for name in MEASUREMENTS if rng.random() < 0.6}
+        sorting = {"sort_by": rng.choice(MEASUREMENTS)} if rng.random() < 0.8 else {}
+        trays.append({"name": f"{kind}{number}", "kind": kind, "sensitivity": sensitivity} | sorting)
+    return trays
+
+
+def needed_columns(tray, part):
+    needed = {name for name, factor in tray["sensitivity"].items() if factor}
+    if "wedge" in needed and part["wedge"]:
+        needed.add("wedge_angle")
+    return needed | {tray.get("sort_by", "thickness")}
+
+
+def make_part(rng, tray, number):
+    """Returns a part that may lack what its tray doesn't need. There are few values, so ties are common."""
+    part = {name: rng.randint(-4, 4) / 4 for name in ["power", "thickness", "index"]}
+    part |= {"wedge": rng.randint(0, 4) / 4, "wedge_angle": rng.randint(-360, 360)}
+    needed = needed_columns(tray, part)
+    measured = {name: value for name, value in part.items() if name in needed or rng.random() < 0.5}
+    return {"tray": tray["name"], "serial": f"{tray['name']}-{number}"} | measured
+
+
 def predict(seats):
     """Returns the focus error and lopsidedness of (tray, part, rotation) triples."""
     focus, push = 0, 0
     for tray, part, rotation in seats:
-        error = {name: factor * part[name] for name, factor in tray["sensitivity"].items()}
+        error = {name: factor * part[name] for name, factor in tray["sensitivity"].items() if factor}
         focus += sum(error.get(name, 0) for name in ["power", "thickness", "index"])
-        if "wedge" in error:
+        if error.get("wedge"):
             push += rect(error["wedge"], math.radians(part["wedge_angle"] + rotation))
     return focus, abs(push)
 
 
+def is_within(design, name, error):
+    return round(abs(error), 3) <= design["tolerances"][name]
+
+
 def passes(design, focus, lopsidedness):
-    limits = design["tolerances"]
-    return round(abs(focus), 3) <= limits["focus"] and round(lopsidedness, 3) <= limits["lopsidedness"]
+    return is_within(design, "focus", focus) and is_within(design, "lopsidedness", lopsidedness)
 
 
 def audit_card(design, parts, number, card):
@@ -62,55 +94,63 @@ def audit_card(design, parts, number, card):
         seats.append((tray, parts[name][serial], int(rotation or 0)))
 
     errors = predict(seats)
-    for row, error in zip([focus_row, lopsidedness_row], errors):
-        assert abs(float(re.search(r"(\S+) µm", row)[1]) - error) < 0.000501, card
+    patterns = {
+        "focus": r"  focus error +(\S+) µm  (\w+) ±(\S+)",
+        "lopsidedness": r"  lopsidedness +(\S+) µm  (\w+) (\S+)",
+    }
+    for (name, pattern), row, error in zip(patterns.items(), [focus_row, lopsidedness_row], errors):
+        printed, finding, limit = re.fullmatch(pattern, row).groups()
+        assert abs(float(printed) - error) < 0.000501 and float(limit) == design["tolerances"][name], card
+        assert finding == ("within" if is_within(design, name, error) else "OUTSIDE"), card
     is_passing = passes(design, *errors)
     assert title == f"Kit {number}: {'PASS' if is_passing else 'FAIL'}", card
     return [part["serial"] for _, part, _ in seats], is_passing
 
 
-def run():
-    command = [os.environ["PROGRAM"], "design.json", "parts.csv"]
-    return subprocess.run(command, check=True, stdout=subprocess.PIPE, encoding="utf-8").stdout
-
-
-def audit(rng, tray_sizes, focus, lopsidedness, rotation_step):
-    """Returns the new matching's count of passing lenses."""
-    design = json.loads(TRIPLET)
-    design |= {"tolerances": {"focus": focus, "lopsidedness": lopsidedness}, "rotation_step": rotation_step}
-    parts = {}
-    for tray, size in zip(design["trays"], tray_sizes, strict=True):
-        made = [make_part(rng, tray, number) for number in range(size)]
-        parts[tray["name"]] = {part["serial"]: part for part in made}
-
+def run(design, rows, columns=COLUMNS):
     Path("design.json").write_text(json.dumps(design))
     with open("parts.csv", "w", newline="") as file:
-        writer = csv.DictWriter(file, COLUMNS)
+        writer = csv.DictWriter(file, columns)
         writer.writeheader()
-        writer.writerows(part for tray in parts.values() for part in tray.values())
+        writer.writerows(rows)
 
-    *cards, counts = run().split("\n\n")
+    command = [os.environ["PROGRAM"], "design.json", "parts.csv"]
+    return subprocess.run(command, capture_output=True, encoding="utf-8")
+
+
+def audit(design, rows, columns=COLUMNS):
+    """Returns the new matching's count of passing lenses."""
+    parts = {tray["name"]: {} for tray in design["trays"]}
+    for row in rows:
+        parts[row["tray"]][row["serial"]] = row
+
+    finished = run(design, rows, columns)
+    assert (finished.returncode, finished.stderr) == (0, ""), finished.stderr
+    *cards, counts = finished.stdout.split("\n\n")
     serials = []
     if cards and cards[-1].startswith("Left over"):
         for row in cards.pop().split("\n")[1:]:
-            serials += row.replace(",", "").split()[1:]
+            name, *unused = row.replace(",", "").split()
+            assert all(serial in parts[name] for serial in unused), row
+            serials += unused
 
     new_count = 0
     for number, card in enumerate(cards, 1):
         on_card, is_passing = audit_card(design, parts, number, card)
         serials += on_card
         new_count += is_passing
+        assert not is_passing or new_count == number, "a passing kit came after a failing one"
 
     # Every part is on one card or is left over.
     assert sorted(serials) == sorted(serial for tray in parts.values() for serial in tray)
 
-    columns = []
+    sorted_trays = []
     for tray in design["trays"]:
         if tray["kind"] != "shim":
             key = tray.get("sort_by", "thickness")
             in_order = sorted(parts[tray["name"]].values(), key=lambda part: part[key])
-            columns.append([(tray, part, 0) for part in in_order])
-    old_kits = list(zip(*columns))
+            sorted_trays.append([(tray, part, 0) for part in in_order])
+    old_kits = list(zip(*sorted_trays))
     old_count = sum(passes(design, *predict(kit)) for kit in old_kits)
 
     assert len(cards) == len(old_kits) and new_count >= old_count
@@ -121,12 +161,61 @@ def audit(rng, tray_sizes, focus, lopsidedness, rotation_step):
     return new_count
 
 
+def audit_refusals(rng, design, rows):
+    """Spoils a good file in each of two ways, and expects no cards."""
+    at = rng.randrange(len(rows))
+    row, other_row = rows[at], rng.choice(rows)
+    tray = next(tray for tray in design["trays"] if tray["name"] == row["tray"])
+    column = rng.choice(sorted(needed_columns(tray, row)))
+    with_blank = rows[:at] + [row | {column: ""}] + rows[at + 1 :]
+    with_repeat = rows + [other_row | {"serial": row["serial"]}]
+    for spoiled, problem in [
+        (with_blank, f"line {at + 2}: parts in this tray need a value for {column}"),
+        (with_repeat, f"line {len(rows) + 2}: the serial {row['serial']} is listed twice"),
+    ]:
+        finished = run(design, spoiled)
+        assert (finished.returncode, finished.stdout) == (2, ""), problem
+        assert finished.stderr == f"lensmatch: parts.csv: {problem}\n", finished.stderr
+
+
+def design_of(trays, focus, lopsidedness, rotation_step):
+    return {"tolerances": {"focus": focus, "lopsidedness": lopsidedness}, "rotation_step": rotation_step, "trays": trays}
+
+
+def triplet_batch(rng, tray_sizes, focus, lopsidedness, rotation_step):
+    """Returns a design with the example's trays, and rows that are grouped by tray."""
+    trays = json.loads(TRIPLET)["trays"]
+    sized = zip(trays, tray_sizes, strict=True)
+    rows = [make_triplet_part(rng, tray, number) for tray, size in sized for number in range(size)]
+    return design_of(trays, focus, lopsidedness, rotation_step), rows
+
+
+def random_batch(rng, tray_sizes):
+    """Returns a made-up design, and shuffled rows. Each tray's size is drawn from those given."""
+    trays = make_trays(rng)
+    rows = [make_part(rng, tray, number) for tray in trays for number in range(rng.choice(tray_sizes))]
+    rng.shuffle(rows)
+    tolerances = rng.choice([0, 0.5, 1, 2, 100]), rng.choice([0, 0.5, 1, 2, 100])
+    return design_of(trays, *tolerances, rng.choice([1, 30, 45, 120, 180, 360])), rows
+
+
+SMALL_SIZES = [0, 1, 1, 2, 3, 5, 8, 8, 12, 12, 12, 20]
+
 rng = random.Random(1)
 for _ in range(200):
-    sizes = [rng.choice([0, 1, 1, 2, 3, 5, 8, 8, 12, 12, 12, 20]) for _ in range(6)]
-    audit(rng, sizes, rng.choice([0, 1, 8, 100]), rng.choice([0, 1, 3, 100]), rng.choice([1, 30, 180, 360]))
+    sizes = [rng.choice(SMALL_SIZES) for _ in range(6)]
+    tolerances = rng.choice([0, 1, 8, 100]), rng.choice([0, 1, 3, 100])
+    audit(*triplet_batch(rng, sizes, *tolerances, rng.choice([1, 30, 180, 360])))
 
 # The rules would allow a search that finds nothing, so these two also have a yield to meet.
-assert audit(rng, [250, 275, 250, 275, 250, 60], 0.5, 0.2, 30) >= 235
-assert run() == run(), "the same batch got different cards"
-assert audit(rng, [20_000, 22_000, 20_000, 22_000, 20_000, 5_000], 2, 0.5, 30) >= 19_800
+batch = triplet_batch(rng, [250, 275, 250, 275, 250, 60], 0.5, 0.2, 30)
+assert audit(*batch) >= 235
+assert run(*batch).stdout == run(*batch).stdout, "the same batch got different cards"
+assert audit(*triplet_batch(rng, [20_000, 22_000, 20_000, 22_000, 20_000, 5_000], 2, 0.5, 30)) >= 19_800
+
+# The last few are large enough for the search to split them into groups.
+for sizes in [SMALL_SIZES] * 400 + [[101, 130, 210]] * 8:
+    design, rows = random_batch(rng, sizes)
+    audit(design, rows, rng.sample(COLUMNS, len(COLUMNS)))
+    if rows:
+        audit_refusals(rng, design, rows)
