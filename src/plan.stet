@@ -14,6 +14,7 @@ pub type Plan {
   claim every kit in @kits { has_required_parts(kit, @batch.trays) }
   claim every tray in 0..@batch.trays.size { uses_no_part_twice(@kits, tray) }
   claim if has_unique_serials(@batch.trays) { uses_no_serial_twice(@kits, @batch.trays) }
+  claim every kit in @kits { has_allowed_rotations(kit, @batch) }
   claim @predictions.size == @kits.size
 
 // A kit has one entry for each tray, so it can't hold two parts from the same one.
@@ -22,6 +23,16 @@ spec fn has_required_parts(kit: Kit, trays: [Tray]) -> Bool {
     match kit.picks[at] {
       some(pick) => pick.part < tray.parts.size
       none => tray.slot.kind is :shim
+    }
+  }
+}
+
+// Only an element is rotated, and only by whole steps. A card gives no rotation for any other part.
+spec fn has_allowed_rotations(kit: Kit, batch: Batch) -> Bool {
+  every at, tray in batch.trays {
+    if kit.picks.get(at) is some(some(pick)) {
+      pick.rotation == 0
+        or (tray.slot.kind is :element and pick.rotation % batch.rotation_step == 0)
     }
   }
 }
@@ -76,13 +87,11 @@ pub fn Plan.judge(batch: Batch, kits: [Kit]) -> Plan {
 }
 
 fn can_build(batch: Batch, kits: [Kit]) -> Bool {
-  claim if result {
-    every kit in kits { has_required_parts(kit, batch.trays) }
-  }
-
-  claim if result {
-    every tray in 0..batch.trays.size { uses_no_part_twice(kits, tray) }
-  }
+  // It lets no breach through, and refuses nothing else.
+  claim result
+    == (every kit in kits {
+      has_required_parts(kit, batch.trays) and has_allowed_rotations(kit, batch)
+    } and every tray in 0..batch.trays.size { uses_no_part_twice(kits, tray) })
 
   kits.all(kit => is_complete(kit, batch))
     and every at in 0..batch.trays.size { has_no_repeats(kits, at) }
@@ -99,12 +108,18 @@ fn is_complete(kit: Kit, batch: Batch) -> Bool {
 }
 
 fn has_no_repeats(kits: [Kit], tray: Size) -> Bool {
-  claim if result { uses_no_part_twice(kits, tray) }
+  claim result == uses_no_part_twice(kits, tray)
 
   var used = Set<Int>()
   for number, kit in kits {
     invariant every earlier in kits[..number] {
       if earlier.picks.get(tray) is some(some(taken)) { used.has(taken.part) }
+    }
+
+    invariant every part in used {
+      any earlier in 0..number {
+        kits[earlier].picks.get(tray) is some(some(taken)) and taken.part == part
+      }
     }
 
     some(pick) = kit.picks[tray] else continue
