@@ -8,6 +8,14 @@ import ./matching { Comparison }
 import ./plan { Plan, is_centered, is_in_focus, meets_every_tolerance, passes }
 
 pub fn text(comparison: Comparison) -> Text {
+  // It ends with both counts, each under its own name.
+  spec sorted = comparison.sorted
+  spec rematched = comparison.rematched
+  claim result.ends_with(
+    "Old sorted pairing: {sorted.passing_count()} of {sorted.kits.size} lenses pass\n"
+      + "New matching:       {rematched.passing_count()} of {rematched.kits.size} lenses pass\n"
+  )
+
   cards(comparison.rematched)
     + leftovers(comparison.rematched)
     + "Old sorted pairing: {yield_of(comparison.sorted)}\n"
