@@ -63,7 +63,8 @@ pub spec fn has_unique_serials(trays: [Tray]) -> Bool {
 pub fn parse(design: Design, text: Str) -> Batch {
   claim if succeeds { has_unique_serials(result.trays) }
 
-  // No row is dropped, changed or filled in by a guess.
+  // The file is read to its end, and no row is dropped, changed or filled in by a guess.
+  claim if succeeds { last csv.Reader.next returned false }
   claim if succeeds {
     every csv.Reader.decode<Row>(_, _) returned row { holds_row(result.trays, row) }
   }
