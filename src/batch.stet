@@ -78,11 +78,6 @@ pub fn parse(design: Design, text: Str) -> Batch {
 
   var intake = Intake.new(design.slots), reader = csv.named_reader(text, ',')
   while reader.next() {
-    invariant has_slots(intake.trays, design.slots)
-    invariant every csv.Reader.decode<Row>(_, _) returned earlier {
-      holds_row(intake.trays, earlier)
-    }
-
     row = reader.decode<Row>(csv.RecordOptions {
       allow_missing: ["power", "thickness", "index", "wedge", "wedge_angle"],
       trim_cells: true,

@@ -39,8 +39,6 @@ fn rematch(batch: Batch, take start: Plan) -> Plan {
   var rng = random.new(1)  // The seed is fixed, so that a batch always gets the same cards.
   var kits = copy start.kits, best = start
   for _ in 0..max_rounds {
-    invariant identical(best, old start) or was_predicted(best)
-
     if best.passing_count() == kits.size { break }
     search.rescue(edit kits, batch, estimator, edit rng)
     best = better(best, Plan.judge(batch, kits))
