@@ -62,19 +62,37 @@ matching. With six trays, 1,000 kits take about 0.2 s and 100,000 about 20 s on 
 ## How far it's checked
 
 **Proved,** whatever the search and the C code return:
+- Apart from help, the command prints nothing to standard output but its report on the batch that it
+  read. The report ends with both counts, each under its own name.
 - The new matching never has fewer passing lenses than the old pairing. Both are counted from the C
-  module's predictions for their own kits.
+  module's predictions for their own kits, and the old kits are the ones that the C module chose.
 - A lens counts as passing exactly when its predicted focus error and lopsidedness are both within
   tolerance.
-- A row's blank measurement is accepted only if the tray's sensitivity to it is zero, or if it's the
-  angle of a wedge of zero.
+- A card has one kit's serials and rotations, and that kit's predicted errors. It says PASS exactly
+  when the kit passes, and "within" exactly for an error that is. The proof stops at the cells of one
+  card: laying them out, and printing one card for each kit, are only tested.
+- A blank is refused exactly when the tray is sensitive to that measurement or is sorted on it. A
+  wedge's angle is needed exactly when the tray is sensitive to wedge and the wedge isn't zero.
+- If a parts file is accepted, it was read to its end, and each row's part is in the tray that it
+  names, with every value that it gave. No two parts have the same serial. The proof starts from the
+  decoded rows and design, and stops at what's handed to C.
 
-**Checked on every run,** by a check that's proved to let no breach through and can't be skipped. A
-breach would stop the program before it printed a card.
+**Checked on every run,** by a check that's proved to refuse exactly the kits that break these rules,
+and can't be skipped. A breach would stop the program before it printed a card.
 - Each kit has exactly one part from every required tray.
-- No two kits take the same part from a tray.
+- No two kits take the same part from a tray. It's proved to follow that the new matching uses no
+  serial twice, in one kit or in two.
+- Only elements are rotated, and only by whole steps.
 
-**Only tested:** the C code's arithmetic and sorting, reading the files (including refusing a
-repeated serial), that rotations are whole steps (also checked on every run), that as many kits are
-made as the trays allow, how many lenses the search saves, and the printed text. test/audit.py works
-out every card and both counts again from the input files, for batches of up to 20,000 kits.
+**Only tested:**
+- The C code's arithmetic and sorting, and the glue that hands it the parts.
+- Decoding JSON and CSV, accepting every valid file, keeping the file's order, and telling which
+  serials look alike.
+- That the search proposes kits which pass the check, as many as the trays allow, and how many lenses
+  it saves.
+- The cards' order and layout, the limits printed on them, and the list of leftover parts.
+
+test/audit.py works out every card and both counts again from the input files. It tries the example's
+trays with up to 20,000 kits, and some 400 made-up designs with any kinds, order, sensitivities and sorting
+of trays, whose rows and columns are shuffled. It also expects a needed blank or a repeated serial to
+be refused.

@@ -21,7 +21,7 @@ claim before io.write_stdout(output) {
   }
 }
 
-// No serial is on two cards, or twice on one.
+// No serial is in two of the new matching's kits, or twice in one.
 claim before report.text(comparison) {
   uses_no_serial_twice(comparison.rematched.kits, comparison.rematched.batch.trays)
 }
