@@ -63,6 +63,17 @@ test "bad input prints no cards, and the message names the file" with scenarios 
   })
 }
 
+test "a file with no header isn't taken for an empty batch" with scenarios {
+  with_parts("", () => {
+    expect run_command("design parts").exit_code == 0
+    for text in ["", "\n", "front,F1,2,0,0\n", "export failed\n"] {
+      write_file("parts", text)
+      expect run_command("design parts")
+        == refusal("parts: the first row must name the columns, and none is named tray")
+    }
+  })
+}
+
 test "an error that's too large to predict prints no cards" with scenarios {
   with_parts("", () => {
     names = List.filled_by(10_000, at => "t{at}")
