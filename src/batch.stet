@@ -63,6 +63,13 @@ pub spec fn has_unique_serials(trays: [Tray]) -> Bool {
 pub fn parse(design: Design, text: Str) -> Batch {
   claim if succeeds { has_unique_serials(result.trays) }
 
+  // What's read is this text, and it's a parts file even if it has no rows.
+  claim if succeeds {
+    any csv.named_reader(source, _) returned opened {
+      source == text and has_column(opened.names, "tray") and has_column(opened.names, "serial")
+    }
+  }
+
   // The file is read to its end, and no row is dropped, changed or filled in by a guess.
   claim if succeeds { last csv.Reader.next returned false }
   claim if succeeds {
@@ -91,6 +98,10 @@ pub fn parse(design: Design, text: Str) -> Batch {
     rotation_step: design.rotation_step,
     trays: take intake.trays,
   }
+}
+
+spec fn has_column(names: [Text], column: Str) -> Bool {
+  any name in names { name.trim() == column }
 }
 
 // The row's part is in the tray that it names, as it was measured, and with all that the tray
