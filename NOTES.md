@@ -31,6 +31,7 @@
 - Measurements and sensitivities are within ±1,000,000, so that the arithmetic stays finite. A wedge
   isn't negative, and its angle is within ±360.
 - A design needs a tray of elements, and its trays' names differ. An unknown field in it is refused.
+- A parts file needs a header with `tray` and `serial`, even if it lists no parts.
 - Other columns in the parts file are ignored, and so are spaces around a cell. Names and serials are
   case-sensitive.
 - Serials that differ only in invisible characters, in the kind or number of spaces between words or

@@ -34,6 +34,14 @@ pub InvalidRow is Shown {
   }
 }
 
+pub data MissingColumn { column: Text }
+
+pub MissingColumn is Shown {
+  fn text(self) -> LogLine {
+    "the first row must name the columns, and none is named {@column}"
+  }
+}
+
 data Row {
   tray: Name,
   serial: Name,
@@ -84,6 +92,10 @@ pub fn parse(design: Design, text: Str) -> Batch {
   }
 
   var intake = Intake.new(design.slots), reader = csv.named_reader(text, ',')
+  for column in ["tray", "serial"] {
+    if not reader.names.any(name => name.trim() == column) { fail MissingColumn { column } }
+  }
+
   while reader.next() {
     row = reader.decode<Row>(csv.RecordOptions {
       allow_missing: ["power", "thickness", "index", "wedge", "wedge_angle"],

@@ -115,6 +115,12 @@ test "a column can be left out only if no part needs it" {
   }
 }
 
+test "the header needs a tray and a serial, even if there are no rows" {
+  expect parse(singlet, "\u{feff} serial ,\ttray\r\n").trays.all(tray => tray.parts.is_empty())
+  expect parse(singlet, "tray,thickness\n") fails MissingColumn { column: "serial" }
+  expect parse(singlet, "tray;serial\n") fails MissingColumn { column: "tray" }
+}
+
 test "a serial can't be listed twice, in one tray or in two" {
   expect problem_in("ring,A,,1,,,\nring, A,,2,,,") == "line 3: the serial A is listed twice"
   expect problem_in("ring,A,,1,,,\nlens,A,1,1,1,1,1") == "line 3: the serial A is listed twice"

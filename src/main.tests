@@ -66,7 +66,7 @@ test "bad input prints no cards, and the message names the file" with scenarios 
 test "a file with no header isn't taken for an empty batch" with scenarios {
   with_parts("", () => {
     expect run_command("design parts").exit_code == 0
-    for text in ["", "\n", "front,F1,2,0,0\n", "export failed\n"] {
+    for text in ["", "\n", "front,F1,2,1,90\n", "export failed\n"] {
       write_file("parts", text)
       expect run_command("design parts")
         == refusal("parts: the first row must name the columns, and none is named tray")
