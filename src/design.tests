@@ -43,3 +43,10 @@ test "a mistake in a design is refused, and the message says where it is" {
   expect problem_with("ring", "lens") == "has two trays with the same name"
   expect problem_with("element", "spacer") == "needs a tray of elements"
 }
+
+test "a tray's name can't be mistaken for another's, in the parts file or on a card" {
+  expect problem_with("ring", each("lens ", " ring", "ring\\t"))
+    == `"trays[1].name": can't begin or end with a space`
+  expect problem_with("ring", "lens\u{200b}") == "has two trays with the same name"
+  expect problem_with("ring", "\u{200e}") == `"trays[1].name": can't be blank`
+}
