@@ -179,6 +179,35 @@ test "a file is refused at its first repeated serial, and otherwise keeps its or
   }
 }
 
+table Glyph      | text: Str  | looks_like: Str {
+  a              | "a"        | "a"
+  b              | "b"        | "b"
+  space          | " "        | " "
+  no_break_space | "\u{a0}"   | " "
+  zero_width     | "\u{200b}" | ""
+  direction_mark | "\u{200e}" | ""
+}
+
+test "each tray of an accepted design gets its own rows, and has its own label" (
+  spellings: [[Glyph; 3]; 2],
+) {
+  names = spellings.map(glyphs => glyphs.map(glyph => glyph.text).join(""))
+  labels =
+    spellings.map(glyphs => glyphs.map(glyph => glyph.looks_like).join("").words().list().join(" "))
+  trays =
+    names.map(name => `{ "name": "?", "kind": "element", "sensitivity": {} }`.replace("?", name))
+  text = `{ "tolerances": { "focus": 1, "lopsidedness": 1 }, "rotation_step": 1, "trays": [?] }`
+  has_clear_labels = labels[0] != labels[1] and not labels.has("")
+  accepted = design.parse(text.replace("?", trays.join(","))) catch _ {
+    expect not has_clear_labels or names.any(name => name.starts_with(" ") or name.ends_with(" "))
+    return
+  }
+
+  expect has_clear_labels
+  batch = parse(accepted, "tray,serial,thickness\n{names[0]},A,0\n{names[1]},B,0\n")
+  expect batch.trays.map(tray => tray.parts.map(part => part.serial)) == [["A"], ["B"]]
+}
+
 test "a row that makes no sense is refused" {
   expect problem_in("rign,R1,,1,,,") == "line 2: the design has no tray named rign"
   expect problem_in("ring,,,1,,,").contains("serial")
