@@ -30,7 +30,8 @@
 - The same files always give the same cards.
 - Measurements and sensitivities are within ±1,000,000, so that the arithmetic stays finite. A wedge
   isn't negative, and its angle is within ±360.
-- A design needs a tray of elements, and its trays' names differ. An unknown field in it is refused.
+- A design needs a tray of elements. Its trays' names must look different, by the rule for serials
+  below, and can't be invisible or begin or end with a space. An unknown field in it is refused.
 - A parts file needs a header with `tray` and `serial`, even if it lists no parts.
 - Other columns in the parts file are ignored, and so are spaces around a cell. Names and serials are
   case-sensitive.

@@ -1,8 +1,9 @@
 // A batch is a design together with the measured parts in each of its trays.
 import csv
-import unicode
-import ./design { Design, Name, Number, RotationStep, Slot, Tolerances }
+import ./design { Design, Number, RotationStep, Slot, Tolerances }
+import ./label { appearance }
 
+pub type Name = Text where not it.is_blank(), "can't be blank"
 pub type Wedge = F64 where 0.0 <= it <= 1e6, "must be from 0 to 1000000"
 pub type Direction = F64 where -360.0 <= it <= 360.0, "must be from -360 to 360"
 
@@ -161,17 +162,6 @@ fn Intake.add(edit self, row: Row) {
 
 // What a card says in place of a serial, for a tray that the kit takes nothing from.
 pub const no_part = "(leave out)"
-
-// A serial as it looks on a card. The bench can't see a no-break space or a zero-width mark that a
-// spreadsheet left behind, so two serials that differ only in those are one part.
-fn appearance(serial: Str) -> Text {
-  var visible = ""
-  for c in unicode.format_table([[serial]], [:left]).chars {
-    if not unicode.is_default_ignorable(c) { visible.push_char(c) }
-  }
-
-  unicode.nfc(unicode.words(visible).join(" "))
-}
 
 fn Row.to_part(self, slot: Slot) -> Part {
   // A row is refused exactly when it lacks something that the prediction or the sorting depends on.

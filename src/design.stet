@@ -1,6 +1,7 @@
 // A lens design: the trays that a kit is drawn from, how much each measurement matters, and the
 // tolerances that a finished lens has to meet.
 import json { Json }
+import ./label { appearance }
 
 pub type Microns = Decimal(3)
 pub type Tolerance = Microns where it >= 0, "can't be negative"
@@ -8,7 +9,10 @@ pub type Tolerance = Microns where it >= 0, "can't be negative"
 // The range is far beyond any real lens. It keeps infinities and NaN out of the prediction.
 pub type Number = F64 where -1e6 <= it <= 1e6, "must be from -1000000 to 1000000"
 
-pub type Name = Text where not it.is_blank(), "can't be blank"
+// The parts file's cells are trimmed, so no row could name a tray that had a space at either end.
+pub type TrayName = Text
+  where appearance(it) != "", "can't be blank", it == it.trim(), "can't begin or end with a space"
+
 pub type RotationStep = Int where 1 <= it <= 360 and 360 % it == 0, "must divide 360"
 
 pub table Kind | is_required: Bool | can_rotate: Bool {
@@ -31,7 +35,7 @@ pub type Measurement = power | thickness | index | wedge
 // One place in the barrel, which is filled from the tray of the same name. The old module
 // sorts that tray on `sort_by`.
 pub data Slot {
-  name: Name,
+  name: TrayName,
   kind: Kind,
   sensitivity: Sensitivity,
   sort_by: Measurement = :thickness,
@@ -53,7 +57,8 @@ pub data Tolerances { focus: Tolerance, lopsidedness: Tolerance }
 
 pub data Design { tolerances: Tolerances, rotation_step: RotationStep, slots: List<Slot> }
   where slots.any(slot => slot.kind is :element), "needs a tray of elements",
-    Set.of(slots.map(slot => slot.name)).size == slots.size, "has two trays with the same name"
+    Set.of(slots.map(slot => appearance(slot.name))).size == slots.size,
+    "has two trays with the same name"
 
 Design is Json { slots as "trays" }
 
