@@ -1,3 +1,4 @@
+import ./batch { Part }
 import ./fixtures { batch_of, kit_of, tray_of }
 import ./kit { Kit }
 
@@ -57,6 +58,16 @@ test "the parts that no kit took are listed by tray" {
 
   exact = batch_of([tray_of("lens", :element, [0.0])])
   expect leftovers(Plan.judge(exact, [kit_of([0])])) == ""
+}
+
+// The list of leftovers when there are no kits, and these are the rings' serials.
+fn left_over(serials: [Text]) -> Text {
+  rings = Tray { ..tray_of("ring", :spacer, []), parts: serials.map(serial => Part { serial }) }
+  leftovers(Plan.judge(batch_of([tray_of("lens", :element, []), rings]), []))
+}
+
+test "a leftover serial with a comma in it doesn't read as two parts" {
+  expect left_over(["B1, B2", "B3"]) == "Left over\n  ring  \"B1, B2\", B3\n\n"
 }
 
 test "a serial can't add a line to a card" {
