@@ -1,3 +1,4 @@
+import csv
 import ./batch { Part }
 import ./fixtures { batch_of, kit_of, tray_of }
 import ./kit { Kit }
@@ -68,6 +69,23 @@ fn left_over(serials: [Text]) -> Text {
 
 test "a leftover serial with a comma in it doesn't read as two parts" {
   expect left_over(["B1, B2", "B3"]) == "Left over\n  ring  \"B1, B2\", B3\n\n"
+}
+
+table Mark | text: Str {
+  letter   | "a"
+  space    | " "
+  comma    | ","
+  quote    | "\""
+}
+
+test "the list of leftovers reads back as the serials that are left" (spellings: [[Mark; 4]; 3]) {
+  serials = spellings
+    .map(marks => Text(marks.map(mark => mark.text).join("").trim()))
+    .filter(serial => serial != "")
+  if serials.is_empty() { return }
+  listed = left_over(serials).lines()[1].trim_prefix("  ring  ")
+  as_csv = csv.repair(listed, ',', csv.Leniency { trim_around_quotes: true })
+  expect csv.rows(as_csv, ',')[0].map(cell => Text(cell.trim())) == serials
 }
 
 test "a serial can't add a line to a card" {
