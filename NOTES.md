@@ -25,6 +25,7 @@
 - Predictions are rounded to the nearest nanometer before they're judged, so a card's numbers always
   agree with its verdict. A lens that's exactly on a tolerance passes.
 - Kits that fail get cards too, marked FAIL and printed after those that pass. Unused parts come next.
+- In the list of unused parts, a serial that has a comma or a quote is quoted as in CSV.
 - The search puts the number of passing lenses first, then using few shims, and then small errors. So
   it may put the worst parts together in one failing kit.
 - The same files always give the same cards.

@@ -108,10 +108,17 @@ fn leftovers(plan: Plan) -> Text {
   var rows = List<List<Text>>()
   for at, tray in plan.batch.trays {
     serials = unused_parts(plan.kits, at, tray.parts.size).map(part => tray.parts[part].serial)
-    if not serials.is_empty() { rows.push([tray.slot.name, serials.join(", ")]) }
+    if not serials.is_empty() {
+      rows.push([tray.slot.name, serials.map(serial => as_list_item(serial)).join(", ")])
+    }
   }
 
   if rows.is_empty() { "" } else { "Left over\n{indented(rows, [:left, :left])}\n" }
+}
+
+// A serial that could read as two is quoted, as it is in the parts file.
+fn as_list_item(serial: Str) -> Text {
+  if serial.has(',') or serial.has('"') { "\"{serial.replace(`"`, `""`)}\"" } else { serial }
 }
 
 // format_table replaces control characters, so a serial can't forge a line of a card.
