@@ -63,6 +63,33 @@ test "a shim isn't wasted on a kit that fails anyway" {
   expect compare(batch).rematched.kits == [kit_of([0, none])]
 }
 
+test "a failing kit doesn't keep a shim that it had while it passed" {
+  batch = batch_of(
+    [
+      tray_of("lens", :element, [-9.0, 5.0, -3.0]),
+      tray_of("a", :shim, [6.0, -7.0]),
+      tray_of("b", :shim, [3.0, -7.0]),
+    ],
+    focus: 0,
+  )
+
+  rematched = compare(batch).rematched
+  for at, kit in rematched.kits {
+    expect rematched.predictions[at].focus == 0 or kit.picks[1..] == [none, none]
+  }
+}
+
+test "a kit doesn't get shims that only cancel each other" {
+  batch = batch_of([
+    tray_of("lens", :element, [7.0, -7.0]),
+    tray_of("a", :shim, [-3.0]),
+    tray_of("b", :shim, [1.0]),
+    tray_of("c", :shim, [8.0, 2.0]),
+  ])
+
+  expect compare(batch).rematched.kits.has(kit_of([1, none, none, 0]))
+}
+
 test "three wedges are set in a triangle, which turning one at a time from the start can't find" {
   trays = ["a", "b", "c"].map(name => wedged(name, :element, 5.0, 0.0))
   expect counts(batch_of(trays, rotation_step: 60)) == (0, 1)
