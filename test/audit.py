@@ -11,6 +11,7 @@ import random
 import re
 import subprocess
 from cmath import rect
+from itertools import combinations
 from pathlib import Path
 
 TRIPLET = (Path(__file__).resolve().parent.parent / "examples/triplet.json").read_text()
@@ -80,6 +81,15 @@ def passes(design, focus, lopsidedness):
     return is_within(design, "focus", focus) and is_within(design, "lopsidedness", lopsidedness)
 
 
+def audit_shims(design, seats, is_passing, card):
+    """A failing kit has no shims, and a passing one has no one or two that it would pass without."""
+    shims = [seat for seat in seats if seat[0]["kind"] == "shim"]
+    assert is_passing or not shims, f"a failing kit has a shim:\n{card}"
+    for dropped in [*combinations(shims, 1), *combinations(shims, 2)]:
+        rest = [seat for seat in seats if seat not in dropped]
+        assert not passes(design, *predict(rest)), f"a kit has shims that it doesn't need:\n{card}"
+
+
 def audit_card(design, parts, number, card):
     """Returns the serials on the card, and whether it passes."""
     title, *rows, focus_row, lopsidedness_row = card.split("\n")
@@ -104,6 +114,7 @@ def audit_card(design, parts, number, card):
         assert finding == ("within" if is_within(design, name, error) else "OUTSIDE"), card
     is_passing = passes(design, *errors)
     assert title == f"Kit {number}: {'PASS' if is_passing else 'FAIL'}", card
+    audit_shims(design, seats, is_passing, card)
     return [part["serial"] for _, part, _ in seats], is_passing
 
 
@@ -199,6 +210,19 @@ def random_batch(rng, tray_sizes):
     return design_of(trays, *tolerances, rng.choice([1, 30, 45, 120, 180, 360])), rows
 
 
+def shimmed_batch(rng, kit_count):
+    """Returns a design with several trays of shims in any order, and parts that seldom fit without them."""
+    kinds = ["element", "spacer", "shim", "shim", rng.choice(["spacer", "shim"])]
+    rng.shuffle(kinds)
+    trays = [{"name": f"{kind}{at}", "kind": kind, "sensitivity": {"thickness": 1}} for at, kind in enumerate(kinds)]
+    rows = [
+        {"tray": tray["name"], "serial": f"{tray['name']}-{number}", "thickness": rng.randint(-99, 99)}
+        for tray in trays
+        for number in range(kit_count if tray["kind"] == "element" else kit_count + 2)
+    ]
+    return design_of(trays, rng.choice([0, 1]), 1, 90), rows
+
+
 SMALL_SIZES = [0, 1, 1, 2, 3, 5, 8, 8, 12, 12, 12, 20]
 
 rng = random.Random(1)
@@ -219,3 +243,6 @@ for sizes in [SMALL_SIZES] * 400 + [[101, 130, 210]] * 8:
     audit(design, rows, rng.sample(COLUMNS, len(COLUMNS)))
     if rows:
         audit_refusals(rng, design, rows)
+
+for _ in range(300):
+    audit(*shimmed_batch(rng, rng.choice([2, 5, 10, 30])))
