@@ -28,6 +28,7 @@
 - In the list of unused parts, a serial that has a comma or a quote is quoted as in CSV.
 - The search puts the number of passing lenses first, then using few shims, and then small errors. So
   it may put the worst parts together in one failing kit.
+- A failing kit has no shims, and a passing kit has no one or two shims that it would pass without.
 - The same files always give the same cards.
 - Measurements and sensitivities are within ±1,000,000, so that the arithmetic stays finite. A wedge
   isn't negative, and its angle is within ±360.

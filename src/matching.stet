@@ -3,6 +3,7 @@
 import random
 import ./batch { Batch }
 import ./estimate { Estimator }
+import ./finish
 import ./legacy { Legacy }
 import ./plan { Plan, was_predicted }
 import ./search
@@ -46,7 +47,8 @@ fn rematch(batch: Batch, take start: Plan) -> Plan {
 
   kits = copy best.kits
   search.polish(edit kits, batch, estimator, edit rng)
-  better(best, Plan.judge(batch, kits))
+  best = better(best, Plan.judge(batch, kits))
+  better(best, Plan.judge(batch, finish.drop_needless_shims(best, estimator)))
 }
 
 // A tie goes to the proposal, which has had more work on its margins.
