@@ -90,6 +90,27 @@ test "a kit doesn't get shims that only cancel each other" {
   expect compare(batch).rematched.kits.has(kit_of([1, none, none, 0]))
 }
 
+test "a shim that's freed late still goes to a kit that it saves" {
+  batch = batch_of([
+    tray_of("shim", :shim, [-8.0]),
+    tray_of("a", :spacer, [8.0, -2.0, -6.0]),
+    tray_of("lens", :element, [-8.0, 2.0, 5.0]),
+    tray_of("b", :spacer, [9.0, 4.0, -5.0]),
+  ])
+
+  expect counts(batch).1 == 3
+}
+
+test "in a large batch, each outlier gets the one shim that saves it" {
+  outliers = List.filled_by(20, at => F64(10 * (at + 1)))
+  batch = batch_of([
+    tray_of("lens", :element, outliers + List.filled(4_980, 0.0)),
+    tray_of("shim", :shim, outliers.map(error => -error)),
+  ])
+
+  expect counts(batch) == (4_980, 5_000)
+}
+
 test "three wedges are set in a triangle, which turning one at a time from the start can't find" {
   trays = ["a", "b", "c"].map(name => wedged(name, :element, 5.0, 0.0))
   expect counts(batch_of(trays, rotation_step: 60)) == (0, 1)
