@@ -90,7 +90,20 @@ def audit_shims(design, seats, is_passing, card):
         assert not passes(design, *predict(rest)), f"a kit has shims that it doesn't need:\n{card}"
 
 
-def audit_card(design, parts, number, card):
+def audit_failure(design, seats, leftovers):
+    """No leftover part would make a failing kit pass, at any rotation."""
+    for tray in design["trays"]:
+        rest = [seat for seat in seats if seat[0] is not tray]
+        rotations = range(0, 360, design["rotation_step"]) if tray["kind"] == "element" else [0]
+        for part in leftovers.get(tray["name"], []):
+            focus, _ = predict(rest + [(tray, part, 0)])
+            if is_within(design, "focus", focus):
+                for rotation in rotations:
+                    is_saved = passes(design, *predict(rest + [(tray, part, rotation)]))
+                    assert not is_saved, f"{part['serial']} is left over, and would save a failing kit"
+
+
+def audit_card(design, parts, leftovers, number, card):
     """Returns the serials on the card, and whether it passes."""
     title, *rows, focus_row, lopsidedness_row = card.split("\n")
     seats = []
@@ -115,6 +128,8 @@ def audit_card(design, parts, number, card):
     is_passing = passes(design, *errors)
     assert title == f"Kit {number}: {'PASS' if is_passing else 'FAIL'}", card
     audit_shims(design, seats, is_passing, card)
+    if not is_passing:
+        audit_failure(design, seats, leftovers)
     return [part["serial"] for _, part, _ in seats], is_passing
 
 
@@ -138,16 +153,17 @@ def audit(design, rows, columns=COLUMNS):
     finished = run(design, rows, columns)
     assert (finished.returncode, finished.stderr) == (0, ""), finished.stderr
     *cards, counts = finished.stdout.split("\n\n")
-    serials = []
+    serials, leftovers = [], {}
     if cards and cards[-1].startswith("Left over"):
         for row in cards.pop().split("\n")[1:]:
             name, *unused = row.replace(",", "").split()
             assert all(serial in parts[name] for serial in unused), row
             serials += unused
+            leftovers[name] = [parts[name][serial] for serial in unused]
 
     new_count = 0
     for number, card in enumerate(cards, 1):
-        on_card, is_passing = audit_card(design, parts, number, card)
+        on_card, is_passing = audit_card(design, parts, leftovers, number, card)
         serials += on_card
         new_count += is_passing
         assert not is_passing or new_count == number, "a passing kit came after a failing one"
@@ -243,6 +259,10 @@ for sizes in [SMALL_SIZES] * 400 + [[101, 130, 210]] * 8:
     audit(design, rows, rng.sample(COLUMNS, len(COLUMNS)))
     if rows:
         audit_refusals(rng, design, rows)
+
+# These leave many failures and leftovers, in different groups.
+for tolerances in [(0.02, 0.5), (2, 0.02)]:
+    audit(*triplet_batch(rng, [2_000, 2_040, 2_040, 2_040, 2_000, 100], *tolerances, 90))
 
 for _ in range(300):
     audit(*shimmed_batch(rng, rng.choice([2, 5, 10, 30])))
