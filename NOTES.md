@@ -29,6 +29,7 @@
 - The search puts the number of passing lenses first, then using few shims, and then small errors. So
   it may put the worst parts together in one failing kit.
 - A failing kit has no shims, and a passing kit has no one or two shims that it would pass without.
+- No leftover part would make a failing kit pass, at any rotation.
 - The same files always give the same cards.
 - Measurements and sensitivities are within ±1,000,000, so that the arithmetic stays finite. A wedge
   isn't negative, and its angle is within ±360.

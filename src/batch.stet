@@ -21,6 +21,11 @@ pub data Part {
 pub data Tray { slot: Slot, parts: List<Part> }
 pub data Batch { tolerances: Tolerances, rotation_step: RotationStep, trays: List<Tray> }
 
+// The step that a tray's parts are rotated by. A full turn leaves only the rotation 0.
+pub fn Batch.step_for(self, tray: Size) -> RotationStep {
+  if @trays[tray].slot.kind.can_rotate { @rotation_step } else { 360 }
+}
+
 pub type Problem = unknown_tray(Text) | repeated_serial(Text) | unreadable_serial | unmeasured(Text)
 pub data InvalidRow { line: Int, problem: Problem }
 

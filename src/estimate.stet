@@ -7,8 +7,8 @@ import ./legacy { Effect, Legacy }
 
 pub type Estimator {
   effects: List<List<Effect>>,  // by tray, and then by part
-  focus_limit: F64,
-  lopsidedness_limit: F64,
+  pub readonly focus_limit: F64,
+  pub readonly lopsidedness_limit: F64,
 }
 
 pub fn Estimator.new(batch: Batch) -> Estimator {

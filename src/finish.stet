@@ -1,8 +1,10 @@
 // The last steps of a matching. The search works on one tray of one group of kits at a time, so it
-// can leave a kit that anyone could improve by reading its card. These go over each kit by itself.
+// can leave a kit that anyone could improve by reading its card. These see the whole batch.
 import ./batch { Tray }
-import ./estimate { Estimator }
-import ./kit { Kit }
+import ./design { RotationStep }
+import ./estimate { Estimator, add, direction, opposing_rotation }
+import ./kit { Kit, Pick, unused_parts }
+import ./legacy { Effect }
 import ./plan { Plan, passes }
 
 // A failing kit loses all of its shims, and a passing kit any one or two that it passes without.
@@ -39,4 +41,66 @@ fn shims_in(kit: Kit, trays: [Tray]) -> List<Int> {
   List
     .filled_by(trays.size, at => at)
     .filter(at => not trays[at].slot.kind.is_required and kit.picks[at] is not none)
+}
+
+// Offers each leftover part to every failing kit, until none would save one. Shims come last.
+pub fn use_leftovers(plan: Plan, estimator: Estimator) -> List<Kit> {
+  trays = plan.batch.trays
+  var kits = copy plan.kits
+  var failing = List
+    .filled_by(kits.size, at => at)
+    .filter(at => not passes(plan.predictions[at], plan.batch.tolerances))
+
+  order = List.filled_by(trays.size, at => at).sorted_by(at => not trays[at].slot.kind.is_required)
+  for tray in order {
+    var vacancies = failing
+      .map(at => Vacancy.new(at, estimator.total(kits[at], skipped_tray: tray)))
+      .sorted_by(vacancy => vacancy.rest.focus)
+
+    var spares = unused_parts(kits, tray, trays[tray].parts.size)
+    while spares.pop() is some(part) {
+      (at, pick) =
+        find_fit(vacancies, tray, part, plan.batch.step_for(tray), estimator) else continue
+      saved = vacancies.remove(at).kit
+      if replace(edit kits[saved].picks[tray], pick) is some(freed) { spares.push(freed.part) }
+    }
+
+    failing = vacancies.map(vacancy => vacancy.kit)
+  }
+
+  kits
+}
+
+// A failing kit, and the errors of the rest of it once its part from one tray is taken out.
+type Vacancy { kit: Size, rest: Effect, lopsidedness: F64, direction: F64? }
+
+fn Vacancy.new(kit: Size, rest: Effect) -> Vacancy {
+  Vacancy { kit, rest, lopsidedness: rest.x.hypot(rest.y), direction: direction(rest) }
+}
+
+// The position of a vacancy where the part would pass, and how to rotate it there. The vacancies
+// are in order of focus error, so that only those which the part brings into focus are tried.
+fn find_fit(
+  vacancies: [Vacancy],
+  tray: Size,
+  part: Size,
+  step: RotationStep,
+  estimator: Estimator,
+) -> (Size, Pick)? {
+  effect = estimator.effect_of(tray, Pick { part })
+  (lopsidedness, facing) = (effect.x.hypot(effect.y), direction(effect))
+  first = vacancies.partition_point(each => each.rest.focus + effect.focus < -estimator.focus_limit)
+  end = vacancies.partition_point(each => each.rest.focus + effect.focus <= estimator.focus_limit)
+  for at in first..end {
+    vacancy = vacancies[at]
+
+    // No rotation can cancel a wedge with one of quite another size.
+    if (vacancy.lopsidedness - lopsidedness).abs() > estimator.lopsidedness_limit { continue }
+    pick = Pick { part, rotation: opposing_rotation(facing, vacancy.direction, step) }
+    if estimator.strain(add(vacancy.rest, estimator.effect_of(tray, pick))).passes() {
+      return (at, pick)
+    }
+  }
+
+  none
 }

@@ -48,7 +48,8 @@ fn rematch(batch: Batch, take start: Plan) -> Plan {
   kits = copy best.kits
   search.polish(edit kits, batch, estimator, edit rng)
   best = better(best, Plan.judge(batch, kits))
-  better(best, Plan.judge(batch, finish.drop_needless_shims(best, estimator)))
+  best = better(best, Plan.judge(batch, finish.drop_needless_shims(best, estimator)))
+  better(best, Plan.judge(batch, finish.use_leftovers(best, estimator)))
 }
 
 // A tie goes to the proposal, which has had more work on its margins.

@@ -3,7 +3,6 @@
 import graph
 import random
 import ./batch { Batch }
-import ./design { RotationStep }
 import ./estimate { Estimator, Strain, add, direction, opposing_rotation }
 import ./groups { Group }
 import ./kit { Kit, Pick }
@@ -34,7 +33,7 @@ fn scramble_failures(edit kits: [Kit], batch: Batch, estimator: Estimator, edit 
   failing = List.filled_by(kits.size, at => at).filter(at => not estimator.passes(kits[at]))
 
   for tray in 0..batch.trays.size {
-    step = rotation_step(batch, tray)
+    step = batch.step_for(tray)
     var entries = failing.map(at => kits[at].picks[tray])
     rng.shuffle(edit entries)
     for dealt, at in failing {
@@ -42,11 +41,6 @@ fn scramble_failures(edit kits: [Kit], batch: Batch, estimator: Estimator, edit 
       kits[at].picks[tray] = entries[dealt].map(pick => Pick { ..pick, rotation })
     }
   }
-}
-
-// A step of a full turn leaves only the rotation 0.
-fn rotation_step(batch: Batch, tray: Size) -> RotationStep {
-  if batch.trays[tray].slot.kind.can_rotate { batch.rotation_step } else { 360 }
 }
 
 fn rematch(
@@ -69,7 +63,7 @@ fn rematch(
 
 fn rematch_tray(edit group: Group, tray: Size, goal: Goal, batch: Batch, estimator: Estimator) {
   kind = batch.trays[tray].slot.kind
-  step = rotation_step(batch, tray)
+  step = batch.step_for(tray)
   parts = group.parts[tray]
   directions = parts.map(part => direction(estimator.effect_of(tray, Pick { part })))
 
