@@ -90,6 +90,15 @@ pub fn parse(design: Design, text: Str) -> Batch {
     every csv.Reader.decode<Row>(_, _) returned row { holds_row(result.trays, row) }
   }
 
+  // No row is passed over, and no part is made up. The header and the file's end take a call each.
+  claim if succeeds {
+    csv.Reader.next.calls.size == csv.Reader.decode<Row>.calls.size + 2
+  }
+
+  claim if succeeds {
+    part_count(result.trays) == csv.Reader.decode<Row>.calls.size
+  }
+
   // The tolerances, sensitivities and kinds of tray that the rules speak of are the design's.
   claim if succeeds {
     result.tolerances == design.tolerances
@@ -132,6 +141,8 @@ spec fn holds_row(trays: [Tray], row: Row) -> Bool {
   }
 }
 
+spec fn part_count(trays: [Tray]) -> Int { trays.sum(tray => tray.parts.size) }
+
 spec fn has_slots(trays: [Tray], slots: [Slot]) -> Bool {
   trays.size == slots.size and every at, slot in slots { identical(trays[at].slot, slot) }
 }
@@ -149,6 +160,8 @@ fn Intake.new(slots: [Slot]) -> Intake {
 
 fn Intake.add(edit self, row: Row) {
   claim if succeeds { holds_row(@trays, row) }
+
+  claim if succeeds { part_count(@trays) == part_count(old @trays) + 1 }
 
   // No earlier row is lost.
   claim every earlier: Row {
