@@ -41,10 +41,19 @@ type Failure { exit_code: u8, message: Text }
 fn bad_input(take message: Text) -> Failure { Failure { exit_code: 2, message } }
 
 fn read_text(file: cli.File) -> Text {
+  claim if succeeds { io.read_text returned result }
+
   io.read_text(file.path()) catch e { fail bad_input("{e.unquoted()}") }
 }
 
 fn read_batch(options: Options) -> Batch {
+  // The batch comes from all that's in the two files, with nothing changed on the way.
+  claim before design.parse(text) { read_text(options.design) returned text }
+  claim before batch.parse(given, text) {
+    read_text(options.parts) returned text
+      and any design.parse(_) returned parsed { identical(parsed, given) }
+  }
+
   design_text = read_text(options.design)
   parts_text = read_text(options.parts)
   lens_design = design.parse(design_text) catch e { fail bad_input("{options.design}: {e}") }
