@@ -16,6 +16,10 @@ pub fn text(comparison: Comparison) -> Text {
       + "New matching:       {rematched.passing_count()} of {rematched.kits.size} lenses pass\n"
   )
 
+  // The cards and the leftovers are the new matching's.
+  claim before cards(shown) { identical(shown, comparison.rematched) }
+  claim before leftovers(shown) { identical(shown, comparison.rematched) }
+
   cards(comparison.rematched)
     + leftovers(comparison.rematched)
     + "Old sorted pairing: {yield_of(comparison.sorted)}\n"
