@@ -12,6 +12,9 @@ pub type Comparison { pub readonly sorted: Plan, pub readonly rematched: Plan }
   // The new matching never yields fewer passing lenses.
   claim @rematched.passing_count() >= @sorted.passing_count()
 
+  // The two counts are out of the same number of kits.
+  claim @rematched.kits.size == @sorted.kits.size
+
 // On trial batches, four times as many rounds saved only one or two more lenses in a hundred.
 const max_rounds = 40
 
@@ -33,6 +36,7 @@ pub fn compare(batch: Batch) -> Comparison {
 
 fn rematch(batch: Batch, take start: Plan) -> Plan {
   claim if succeeds { result.passing_count() >= (old start).passing_count() }
+  claim if succeeds { result.kits.size == (old start).kits.size }
   claim if succeeds and identical((old start).batch, batch) { identical(result.batch, batch) }
   claim if succeeds { identical(result, old start) or was_predicted(result) }
 
@@ -54,5 +58,7 @@ fn rematch(batch: Batch, take start: Plan) -> Plan {
 
 // A tie goes to the proposal, which has had more work on its margins.
 fn better(take best: Plan, take proposed: Plan) -> Plan {
+  require proposed.kits.size == best.kits.size
+
   if proposed.passing_count() >= best.passing_count() { proposed } else { best }
 }
