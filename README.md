@@ -54,28 +54,35 @@ The C module predicts each lens. Focus error is the sum of sensitivity × measur
 thickness and index. Each wedge is an arrow of length sensitivity × wedge, pointing at `wedge_angle`
 plus the rotation, and lopsidedness is the length of the arrows' sum.
 
-The search starts from the old kits. It holds all but one tray still, deals that tray out in the
-best way, with each part at its best rotation, and moves on to the next tray. After each round the C
-module judges the kits, and they're kept only if no fewer pass. It can miss the best possible
-matching. With six trays, 1,000 kits take about 0.2 s and 100,000 about 20 s on four cores.
+The search starts from the old kits, in random groups of up to 100 that change in each round. In a
+group, it holds all but one tray still, deals that tray out in the best way, with each part at its
+best rotation, and moves on to the next tray. At the end it takes out needless shims, and offers
+every leftover part to every failing kit. After each round and each of those steps the C module
+judges the kits, and they're kept only if no fewer pass. It can miss the best possible matching, and
+may use more shims than it has to.
+
+With six trays, 1,000 kits take about 0.2 s and 100,000 about 20 s on four cores, or a minute if a
+third of them fail. The last step's time can grow with the failing kits times the leftover parts.
 
 ## How far it's checked
 
 **Proved,** whatever the search and the C code return:
 - Apart from help, the command prints nothing to standard output but its report on the batch that it
-  read. The report ends with both counts, each under its own name.
+  read. Any cards and leftovers in it are the new matching's, and it ends with both counts, each under
+  its own name.
 - The new matching never has fewer passing lenses than the old pairing. Both are counted from the C
   module's predictions for their own kits, and the old kits are the ones that the C module chose.
-- A lens counts as passing exactly when its predicted focus error and lopsidedness are both within
-  tolerance.
+- A lens counts as passing exactly when its predicted focus error and lopsidedness, as rounded to the
+  nanometer, are both within tolerance.
 - A card has one kit's serials and rotations, and that kit's predicted errors. It says PASS exactly
   when the kit passes, and "within" exactly for an error that is. The proof stops at the cells of one
   card: laying them out, and printing one card for each kit, are only tested.
 - A blank is refused exactly when the tray is sensitive to that measurement or is sorted on it. A
   wedge's angle is needed exactly when the tray is sensitive to wedge and the wedge isn't zero.
-- If a parts file is accepted, it was read to its end, and each row's part is in the tray that it
-  names, with every value that it gave. No two parts have the same serial. The proof starts from the
-  decoded rows and design, and stops at what's handed to C.
+- If a parts file is accepted, its header names `tray` and `serial`, and every row was decoded. Each
+  row's part is in the tray that it names, with every value that it gave, and there are as many parts
+  as rows. No two parts have the same serial. The proof takes the decoders' answers on trust, and stops
+  at what's handed to C.
 
 **Checked on every run,** by a check that's proved to refuse exactly the kits that break these rules,
 and can't be skipped. A breach would stop the program before it printed a card.
@@ -84,15 +91,18 @@ and can't be skipped. A breach would stop the program before it printed a card.
   serial twice, in one kit or in two.
 - Only elements are rotated, and only by whole steps.
 
+A second check that can't be skipped sees that the new matching has as many kits as the old.
+
 **Only tested:**
 - The C code's arithmetic and sorting, and the glue that hands it the parts.
 - Decoding JSON and CSV, accepting every valid file, keeping the file's order, and telling which
-  serials look alike.
-- That the search proposes kits which pass the check, as many as the trays allow, and how many lenses
-  it saves.
+  serials or trays' names look alike.
+- That the old pairing makes as many kits as the trays allow, that the search's kits pass the checks,
+  and how many lenses it saves.
+- That no card has needless shims, and no leftover part would save a failing kit (see NOTES.md).
 - The cards' order and layout, the limits printed on them, and the list of leftover parts.
 
 test/audit.py works out every card and both counts again from the input files. It tries the example's
-trays with up to 20,000 kits, and some 400 made-up designs with any kinds, order, sensitivities and sorting
-of trays, whose rows and columns are shuffled. It also expects a needed blank or a repeated serial to
-be refused.
+trays with up to 20,000 kits, some 400 made-up designs with any kinds, order, sensitivities and sorting
+of trays, whose rows and columns are shuffled, and 300 with several trays of shims. It also expects a
+needed blank or a repeated serial to be refused.
