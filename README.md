@@ -26,7 +26,9 @@ New matching:       12 of 12 lenses pass
 A rotation is clockwise, from the barrel's mark to the mark on the part's rim. The exit code is 0
 even if some kits fail, 2 for bad input, and 3 if the output couldn't be written.
 
-**The C module in legacy/ is a stand-in,** because the factory's own wasn't supplied. See NOTES.md.
+**The C module in legacy/ is a stand-in,** because the factory's own wasn't supplied. Its
+formulas are ordinary first-order optics, and haven't been compared with a real lens. The search
+assumes that parts' errors add up, as they do there.
 
 ## Input
 
@@ -47,6 +49,10 @@ The **parts** are CSV, like examples/triplet.csv, with the columns `tray`, `seri
 units that the sensitivities assume. The drawing has no shim, so give a shim's whole thickness.
 `wedge_angle` is in degrees clockwise from the part's mark. A cell may be blank, or its column
 missing, only if neither the prediction nor the sorting needs it.
+
+A serial may have any characters, and letters that merely resemble each other are different. So A1
+with a Latin A and with a Cyrillic A are two parts, and one part that's listed both ways could go
+into two kits.
 
 ## How it works
 
