@@ -98,3 +98,112 @@ test "output that's lost is reported" with scenarios {
     expect process.wait_for_exit(1m) == 3
   })
 }
+
+fn tray_named(name: Str) -> Text {
+  fields = match name {
+    "front" | "rear" => `"kind": "element", "sort_by": "power", "sensitivity": { "power": 1 }`
+    "gap" => `"kind": "spacer", "sensitivity": { "thickness": 1 }`
+    else => `"kind": "shim", "sensitivity": { "thickness": -1 }`
+  }
+
+  "\{ \"name\": \"{name}\", {fields} }"
+}
+
+// The trays' names and the parts' rows are separated by spaces. Both tolerances are 1.
+fn expect_report(names: Str, rows: Str, take stdout: Text) {
+  trays = names.words().map(name => tray_named(name)).join(", ")
+  limits = `"tolerances": { "focus": 1, "lopsidedness": 1 }, "rotation_step": 360`
+  lens = "\{ {limits}, \"trays\": [{trays}] }"
+  parts = "tray,serial,power,thickness\n" + rows.replace(" ", "\n")
+  scenarios.run(main, autostart: false, files: [("design", lens), ("parts", parts)], () => {
+    expect run_command("design parts") == CommandResult { stdout }
+  })
+}
+
+test "shims in the middle of the barrel don't cost a lens" with scenarios {
+  rows = "front,F1,3, shim,S1,,2 shim,S2,,8 gap,G1,,8 gap,G2,,-3 gap,G3,,0 rear,R1,-7, rear,R2,-4,"
+  expect_report("front shim gap rear", rows, """
+    Kit 1: PASS
+      front  F1           rotate 0°
+      shim   (leave out)
+      gap    G3
+      rear   R2           rotate 0°
+      focus error   -1.000 µm  within ±1.000
+      lopsidedness   0.000 µm  within 1.000
+
+    Left over
+      shim  S1, S2
+      gap   G1, G2
+      rear  R1
+
+    Old sorted pairing: 0 of 1 lenses pass
+    New matching:       1 of 1 lenses pass
+
+    """)
+}
+
+test "a shim at the top of the barrel doesn't cost a lens" with scenarios {
+  rows =
+    "shim,S1,,6 front,F1,-1, front,F2,9, front,F3,4, gap,G1,,-8 gap,G2,,8 gap,G3,,4 rear,R1,-9,"
+  expect_report("shim front gap rear", rows, """
+    Kit 1: PASS
+      shim   (leave out)
+      front  F3           rotate 0°
+      gap    G3
+      rear   R1           rotate 0°
+      focus error   -1.000 µm  within ±1.000
+      lopsidedness   0.000 µm  within 1.000
+
+    Left over
+      shim   S1
+      front  F1, F2
+      gap    G1, G2
+
+    Old sorted pairing: 0 of 1 lenses pass
+    New matching:       1 of 1 lenses pass
+
+    """)
+}
+
+test "a shim saves the lens that needs it" with scenarios {
+  rows = "shim,S1,,4 shim,S2,,10 front,F1,7, front,F2,30, gap,G1,,3 gap,G2,,20"
+  expect_report("shim front gap", rows, """
+    Kit 1: PASS
+      shim   S2
+      front  F1  rotate 0°
+      gap    G1
+      focus error   0.000 µm  within ±1.000
+      lopsidedness  0.000 µm  within 1.000
+
+    Kit 2: FAIL
+      shim   (leave out)
+      front  F2           rotate 0°
+      gap    G2
+      focus error   50.000 µm  OUTSIDE ±1.000
+      lopsidedness   0.000 µm  within 1.000
+
+    Left over
+      shim  S1
+
+    Old sorted pairing: 0 of 2 lenses pass
+    New matching:       1 of 2 lenses pass
+
+    """)
+}
+
+test "shims from two trays save a lens together" with scenarios {
+  rows = "shim,S1,,5 front,F1,12, gap,G1,,0 foil,T1,,7"
+  expect_report("shim front gap foil", rows, """
+    Kit 1: PASS
+      shim   S1
+      front  F1  rotate 0°
+      gap    G1
+      foil   T1
+      focus error   0.000 µm  within ±1.000
+      lopsidedness  0.000 µm  within 1.000
+
+    Old sorted pairing: 0 of 1 lenses pass
+    New matching:       1 of 1 lenses pass
+
+    """)
+}
