@@ -1,5 +1,5 @@
 import ./batch { Tray }
-import ./design { Sensitivity }
+import ./design { Kind, Sensitivity }
 import ./fixtures { batch_of, kit_of, tray_of, wedged }
 import ./legacy { Effect }
 
@@ -174,4 +174,37 @@ test "the most extreme measurements and tolerances can be matched" {
 
   expect counts(batch_of(trays, focus: 0, lopsidedness: 0)) == (1, 2)
   expect counts(batch_of(trays, focus: 9e15, lopsidedness: 9e15)) == (3, 3)
+}
+
+// Three required trays, and one or two trays of shims anywhere among them. These are drawn from a
+// seed, because generated values are mostly zeros, which need no matching.
+fn shimmed_batches(seed: u32) -> List<Batch> {
+  var rng = random.new(seed)
+  List.filled_by(10, _ => {
+    var trays = [Kind.element, :spacer, :element].map(kind => drawn_tray(kind.name, kind, edit rng))
+    for at in 0..1 + rng.below(2) {
+      shims = drawn_tray("shim{at}", :shim, edit rng)
+      trays.insert(rng.below(trays.size + 1), shims)
+    }
+
+    batch_of(trays)
+  })
+}
+
+fn drawn_tray(name: Str, kind: Kind, edit rng: random.Rng) -> Tray {
+  tray_of(name, kind, List.filled_by(1 + rng.below(4), _ => F64(rng.below(19) - 9)))
+}
+
+fn with_shims_deleted(take batch: Batch) -> Batch {
+  for edit tray in batch.trays {
+    if tray.slot.kind is :shim { tray.parts.clear() }
+  }
+
+  batch
+}
+
+test "having shims on hand never gives fewer passing lenses" (seed: u32) {
+  for batch in shimmed_batches(seed) {
+    expect counts(batch).1 >= counts(with_shims_deleted(batch)).1
+  }
 }

@@ -241,28 +241,34 @@ def shimmed_batch(rng, kit_count):
 
 SMALL_SIZES = [0, 1, 1, 2, 3, 5, 8, 8, 12, 12, 12, 20]
 
-rng = random.Random(1)
-for _ in range(200):
-    sizes = [rng.choice(SMALL_SIZES) for _ in range(6)]
-    tolerances = rng.choice([0, 1, 8, 100]), rng.choice([0, 1, 3, 100])
-    audit(*triplet_batch(rng, sizes, *tolerances, rng.choice([1, 30, 180, 360])))
 
-# The rules would allow a search that finds nothing, so these two also have a yield to meet.
-batch = triplet_batch(rng, [250, 275, 250, 275, 250, 60], 0.5, 0.2, 30)
-assert audit(*batch) >= 235
-assert run(*batch).stdout == run(*batch).stdout, "the same batch got different cards"
-assert audit(*triplet_batch(rng, [20_000, 22_000, 20_000, 22_000, 20_000, 5_000], 2, 0.5, 30)) >= 19_800
+def main():
+    rng = random.Random(1)
+    for _ in range(200):
+        sizes = [rng.choice(SMALL_SIZES) for _ in range(6)]
+        tolerances = rng.choice([0, 1, 8, 100]), rng.choice([0, 1, 3, 100])
+        audit(*triplet_batch(rng, sizes, *tolerances, rng.choice([1, 30, 180, 360])))
 
-# The last few are large enough for the search to split them into groups.
-for sizes in [SMALL_SIZES] * 400 + [[101, 130, 210]] * 8:
-    design, rows = random_batch(rng, sizes)
-    audit(design, rows, rng.sample(COLUMNS, len(COLUMNS)))
-    if rows:
-        audit_refusals(rng, design, rows)
+    # The rules would allow a search that finds nothing, so these two also have a yield to meet.
+    batch = triplet_batch(rng, [250, 275, 250, 275, 250, 60], 0.5, 0.2, 30)
+    assert audit(*batch) >= 235
+    assert run(*batch).stdout == run(*batch).stdout, "the same batch got different cards"
+    assert audit(*triplet_batch(rng, [20_000, 22_000, 20_000, 22_000, 20_000, 5_000], 2, 0.5, 30)) >= 19_800
 
-# These leave many failures and leftovers, in different groups.
-for tolerances in [(0.02, 0.5), (2, 0.02)]:
-    audit(*triplet_batch(rng, [2_000, 2_040, 2_040, 2_040, 2_000, 100], *tolerances, 90))
+    # The last few are large enough for the search to split them into groups.
+    for sizes in [SMALL_SIZES] * 400 + [[101, 130, 210]] * 8:
+        design, rows = random_batch(rng, sizes)
+        audit(design, rows, rng.sample(COLUMNS, len(COLUMNS)))
+        if rows:
+            audit_refusals(rng, design, rows)
 
-for _ in range(300):
-    audit(*shimmed_batch(rng, rng.choice([2, 5, 10, 30])))
+    # These leave many failures and leftovers, in different groups.
+    for tolerances in [(0.02, 0.5), (2, 0.02)]:
+        audit(*triplet_batch(rng, [2_000, 2_040, 2_040, 2_040, 2_000, 100], *tolerances, 90))
+
+    for _ in range(300):
+        audit(*shimmed_batch(rng, rng.choice([2, 5, 10, 30])))
+
+
+if __name__ == "__main__":
+    main()

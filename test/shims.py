@@ -1,0 +1,47 @@
+#!/usr/bin/env python3
+"""Runs the built program, $PROGRAM, on batches with shims, and compares each with its run without them."""
+import random
+import re
+
+from audit import SMALL_SIZES, random_batch, run, shimmed_batch, triplet_batch
+
+
+def report(design, rows):
+    finished = run(design, rows)
+    assert (finished.returncode, finished.stderr) == (0, ""), finished.stderr
+    return finished.stdout
+
+
+def passing_count(text):
+    return int(re.search(r"^New matching: +(\d+)", text, re.MULTILINE)[1])
+
+
+def check(design, rows):
+    """Returns how many lenses pass."""
+    shim_trays = {tray["name"] for tray in design["trays"] if tray["kind"] == "shim"}
+    printed = report(design, rows)
+    plain = report(design, [row for row in rows if row["tray"] not in shim_trays])
+    assert passing_count(printed) >= passing_count(plain), f"shims cost a lens:\n{design}"
+    return passing_count(printed)
+
+
+def full_batch(rng, focus, lopsidedness, extra_power=0):
+    """Returns the example's design with its shims listed first, and 1,000 parts in each tray."""
+    design, rows = triplet_batch(rng, [1_000] * 6, focus, lopsidedness, 30)
+    design["trays"].insert(0, design["trays"].pop())
+    return design, [row | {"power": row["power"] + extra_power} if "power" in row else row for row in rows]
+
+
+rng = random.Random(1)
+check(*full_batch(rng, 2, 0.5))
+check(*full_batch(rng, 8, 3))
+check(*full_batch(rng, 2, 0.5, extra_power=-3))
+
+# About 840 of these pass without shims.
+assert check(*full_batch(rng, 2, 0.5, extra_power=3)) >= 995
+
+for sizes in [SMALL_SIZES] * 200 + [[101, 130, 210]] * 4:
+    check(*random_batch(rng, sizes))
+
+for _ in range(100):
+    check(*shimmed_batch(rng, rng.choice([2, 5, 10, 30])))
