@@ -11,6 +11,8 @@ None.
 5. Both matchings are judged by the old module's prediction, for the very parts and rotations that
    they chose.
 6. A measurement that matters is never guessed.
+7. Having shims on hand never gives fewer passing lenses than having none, which means the same files
+   with every shim's row deleted.
 
 ## Other rules
 - The stand-in in legacy/ is accepted as the old module.

@@ -26,6 +26,17 @@ pub fn Batch.step_for(self, tray: Size) -> RotationStep {
   if @trays[tray].slot.kind.can_rotate { @rotation_step } else { 360 }
 }
 
+pub fn Batch.has_shims(self) -> Bool {
+  @trays.any(tray => not tray.slot.kind.is_required and not tray.parts.is_empty())
+}
+
+// The batch that the same files would give with every shim's row deleted.
+pub fn Batch.without_shims(self) -> Batch {
+  trays =
+    @trays.map(tray => if tray.slot.kind.is_required { tray } else { Tray { ..tray, parts: [] } })
+  Batch { tolerances: @tolerances, rotation_step: @rotation_step, trays }
+}
+
 pub type Problem = unknown_tray(Text) | repeated_serial(Text) | unreadable_serial | unmeasured(Text)
 pub data InvalidRow { line: Int, problem: Problem }
 

@@ -18,6 +18,9 @@ pub type Comparison { pub readonly sorted: Plan, pub readonly rematched: Plan }
 // On trial batches, four times as many rounds saved only one or two more lenses in a hundred.
 const max_rounds = 40
 
+// Shims get fewer rounds after a whole search without them, so that both take under twice as long.
+const follow_up_rounds = 20
+
 pub fn compare(batch: Batch) -> Comparison {
   claim if succeeds {
     identical(result.sorted.batch, batch) and identical(result.rematched.batch, batch)
@@ -34,7 +37,20 @@ pub fn compare(batch: Batch) -> Comparison {
   Comparison { rematched: rematch(batch, sorted), sorted }
 }
 
-fn rematch(batch: Batch, take start: Plan) -> Plan {
+// A shim that's fitted early can lead the search astray, so it first does all it can without them.
+fn rematch(batch: Batch, take sorted: Plan) -> Plan {
+  if not batch.has_shims() { return improve(batch, sorted, max_rounds) }
+  improve(batch, rematch_without_shims(batch, sorted), follow_up_rounds)
+}
+
+// The kits that the same files would get with every shim's row deleted.
+fn rematch_without_shims(batch: Batch, take sorted: Plan) -> Plan {
+  bare = batch.without_shims()
+  found = improve(bare, Plan.judge(bare, sorted.kits), max_rounds)
+  better(sorted, Plan.judge(batch, found.kits))
+}
+
+fn improve(batch: Batch, take start: Plan, rounds: Int) -> Plan {
   claim if succeeds { result.passing_count() >= (old start).passing_count() }
   claim if succeeds { result.kits.size == (old start).kits.size }
   claim if succeeds and identical((old start).batch, batch) { identical(result.batch, batch) }
@@ -43,7 +59,7 @@ fn rematch(batch: Batch, take start: Plan) -> Plan {
   estimator = Estimator.new(batch)
   var rng = random.new(1)  // The seed is fixed, so that a batch always gets the same cards.
   var kits = copy start.kits, best = start
-  for _ in 0..max_rounds {
+  for _ in 0..rounds {
     if best.passing_count() == kits.size { break }
     search.rescue(edit kits, batch, estimator, edit rng)
     best = better(best, Plan.judge(batch, kits))

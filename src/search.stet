@@ -65,6 +65,7 @@ fn rematch_tray(edit group: Group, tray: Size, goal: Goal, batch: Batch, estimat
   kind = batch.trays[tray].slot.kind
   step = batch.step_for(tray)
   parts = group.parts[tray]
+  if parts.is_empty() { return }
   directions = parts.map(part => direction(estimator.effect_of(tray, Pick { part })))
 
   // There's a row for each kit, and a column for each part at its best rotation in that kit. In an
