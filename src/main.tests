@@ -207,3 +207,51 @@ test "shims from two trays save a lens together" with scenarios {
 
     """)
 }
+
+test "a lens that other parts can save gets no shim" with scenarios {
+  rows = "front,F1,5, shim,S1,,4 gap,G1,,-4 gap,G2,,-7 rear,R1,-5, rear,R2,2,"
+  expect_report("front shim gap rear", rows, """
+    Kit 1: PASS
+      front  F1           rotate 0°
+      shim   (leave out)
+      gap    G2
+      rear   R2           rotate 0°
+      focus error   0.000 µm  within ±1.000
+      lopsidedness  0.000 µm  within 1.000
+
+    Left over
+      shim  S1
+      gap   G1
+      rear  R1
+
+    Old sorted pairing: 0 of 1 lenses pass
+    New matching:       1 of 1 lenses pass
+
+    """)
+}
+
+test "a shim isn't fitted just to make a different lens pass" with scenarios {
+  rows = "front,F1,0, front,F2,3, gap,G1,,0 gap,G2,,3 shim,S1,,3 shim,S2,,13"
+  expect_report("front gap shim", rows, """
+    Kit 1: PASS
+      front  F1           rotate 0°
+      gap    G1
+      shim   (leave out)
+      focus error   0.000 µm  within ±1.000
+      lopsidedness  0.000 µm  within 1.000
+
+    Kit 2: FAIL
+      front  F2           rotate 0°
+      gap    G2
+      shim   (leave out)
+      focus error   6.000 µm  OUTSIDE ±1.000
+      lopsidedness  0.000 µm  within 1.000
+
+    Left over
+      shim  S1, S2
+
+    Old sorted pairing: 1 of 2 lenses pass
+    New matching:       1 of 2 lenses pass
+
+    """)
+}
