@@ -208,3 +208,11 @@ test "having shims on hand never gives fewer passing lenses" (seed: u32) {
     expect counts(batch).1 >= counts(with_shims_deleted(batch)).1
   }
 }
+
+test "if shims gain no lens, the kits are those of the batch without them" (seed: u32) {
+  for batch in shimmed_batches(seed) {
+    bare = with_shims_deleted(batch)
+    (shimmed, plain) = (compare(batch).rematched, compare(bare).rematched)
+    expect shimmed.passing_count() > plain.passing_count() or shimmed.kits == plain.kits
+  }
+}

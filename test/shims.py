@@ -16,12 +16,18 @@ def passing_count(text):
     return int(re.search(r"^New matching: +(\d+)", text, re.MULTILINE)[1])
 
 
+def cards(text):
+    return [block for block in text.split("\n\n") if block.startswith("Kit ")]
+
+
 def check(design, rows):
     """Returns how many lenses pass."""
     shim_trays = {tray["name"] for tray in design["trays"] if tray["kind"] == "shim"}
     printed = report(design, rows)
     plain = report(design, [row for row in rows if row["tray"] not in shim_trays])
     assert passing_count(printed) >= passing_count(plain), f"shims cost a lens:\n{design}"
+    if passing_count(printed) == passing_count(plain):
+        assert cards(printed) == cards(plain), f"shims changed the cards, and gained nothing:\n{design}"
     return passing_count(printed)
 
 
