@@ -13,6 +13,8 @@ None.
 6. A measurement that matters is never guessed.
 7. Having shims on hand never gives fewer passing lenses than having none, which means the same files
    with every shim's row deleted.
+8. No card calls for a shim unless the batch passes more lenses than it does without shims. If it
+   passes no more, its cards are exactly those of the batch without shims.
 
 ## Other rules
 - The stand-in in legacy/ is accepted as the old module.

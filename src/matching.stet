@@ -40,7 +40,13 @@ pub fn compare(batch: Batch) -> Comparison {
 // A shim that's fitted early can lead the search astray, so it first does all it can without them.
 fn rematch(batch: Batch, take sorted: Plan) -> Plan {
   if not batch.has_shims() { return improve(batch, sorted, max_rounds) }
-  improve(batch, rematch_without_shims(batch, sorted), follow_up_rounds)
+  plain = rematch_without_shims(batch, sorted)
+  if plain.passing_count() == plain.kits.size { return plain }
+
+  // Any shim that saves one of these kits goes in first, so that they can't be returned without it.
+  offered = Plan.judge(batch, finish.use_leftovers(plain, Estimator.new(batch)))
+  shimmed = improve(batch, better(plain, offered), follow_up_rounds)
+  if shimmed.passing_count() > plain.passing_count() { shimmed } else { plain }
 }
 
 // The kits that the same files would get with every shim's row deleted.
