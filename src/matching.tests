@@ -216,3 +216,10 @@ test "if shims gain no lens, the kits are those of the batch without them" (seed
     expect shimmed.passing_count() > plain.passing_count() or shimmed.kits == plain.kits
   }
 }
+
+test "a lens that needs a trade and a shim is saved wherever the shims are listed" {
+  var batch =
+    batch_of([tray_of("lens", :element, [5.0, 9.0]), tray_of("ring", :spacer, [4.0, -2.0])])
+  batch.trays.insert(each(0..3), tray_of("shim", :shim, [-11.0, -7.0]))
+  expect counts(batch) == (0, 1)
+}
