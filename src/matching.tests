@@ -1,6 +1,7 @@
 import ./batch { Tray }
 import ./design { Kind, Sensitivity }
 import ./fixtures { batch_of, kit_of, tray_of, wedged }
+import ./kit { Pick }
 import ./legacy { Effect }
 
 fn counts(batch: Batch) -> (Int, Int) {
@@ -222,4 +223,23 @@ test "a lens that needs a trade and a shim is saved wherever the shims are liste
     batch_of([tray_of("lens", :element, [5.0, 9.0]), tray_of("ring", :spacer, [4.0, -2.0])])
   batch.trays.insert(each(0..3), tray_of("shim", :shim, [-11.0, -7.0]))
   expect counts(batch) == (0, 1)
+}
+
+// Each new kit's picks by the name of their tray, which doesn't depend on the trays' order.
+fn picks_by_name(batch: Batch) -> List<Map<Text, Pick?>> {
+  compare(batch).rematched.kits.map(kit => {
+    var picks = Map<Text, Pick?>()
+    for at, tray in batch.trays { picks[tray.slot.name] = kit.picks[at] }
+    picks
+  })
+}
+
+test "moving a tray of shims changes no kit" (seed: u32, place: u8) {
+  for batch in shimmed_batches(seed) {
+    var moved = copy batch
+    at = moved.trays.find_where(tray => tray.slot.kind is :shim) else panic("there are shims")
+    shims = moved.trays.remove(at)
+    moved.trays.insert(Int(place) % batch.trays.size, shims)
+    expect picks_by_name(moved) == picks_by_name(batch)
+  }
 }

@@ -1,5 +1,8 @@
 #!/usr/bin/env python3
-"""Runs the built program, $PROGRAM, on batches with shims, and compares each with its run without them."""
+"""Runs the built program, $PROGRAM, on batches with shims.
+
+It runs each again with the shims' rows deleted, and with their trays moved, and compares the reports.
+"""
 import random
 import re
 
@@ -20,7 +23,20 @@ def cards(text):
     return [block for block in text.split("\n\n") if block.startswith("Kit ")]
 
 
-def check(design, rows):
+def unordered(text):
+    return [sorted(block.split("\n")) for block in text.split("\n\n")]
+
+
+def with_shims_moved(rng, design):
+    """Puts each tray of shims in a new place, or if they all land where they were, tries again."""
+    trays = [tray for tray in design["trays"] if tray["kind"] != "shim"]
+    shims = [tray for tray in design["trays"] if tray["kind"] == "shim"]
+    for tray in shims:
+        trays.insert(rng.randint(0, len(trays)), tray)
+    return with_shims_moved(rng, design) if shims and trays == design["trays"] else design | {"trays": trays}
+
+
+def check(rng, design, rows):
     """Returns how many lenses pass."""
     shim_trays = {tray["name"] for tray in design["trays"] if tray["kind"] == "shim"}
     printed = report(design, rows)
@@ -28,6 +44,8 @@ def check(design, rows):
     assert passing_count(printed) >= passing_count(plain), f"shims cost a lens:\n{design}"
     if passing_count(printed) == passing_count(plain):
         assert cards(printed) == cards(plain), f"shims changed the cards, and gained nothing:\n{design}"
+    moved = report(with_shims_moved(rng, design), rows)
+    assert unordered(moved) == unordered(printed), f"the shims' place changed the result:\n{design}"
     return passing_count(printed)
 
 
@@ -39,15 +57,15 @@ def full_batch(rng, focus, lopsidedness, extra_power=0):
 
 
 rng = random.Random(1)
-check(*full_batch(rng, 2, 0.5))
-check(*full_batch(rng, 8, 3))
-check(*full_batch(rng, 2, 0.5, extra_power=-3))
+check(rng, *full_batch(rng, 2, 0.5))
+check(rng, *full_batch(rng, 8, 3))
+check(rng, *full_batch(rng, 2, 0.5, extra_power=-3))
 
 # About 840 of these pass without shims.
-assert check(*full_batch(rng, 2, 0.5, extra_power=3)) >= 995
+assert check(rng, *full_batch(rng, 2, 0.5, extra_power=3)) >= 995
 
 for sizes in [SMALL_SIZES] * 200 + [[101, 130, 210]] * 4:
-    check(*random_batch(rng, sizes))
+    check(rng, *random_batch(rng, sizes))
 
 for _ in range(100):
-    check(*shimmed_batch(rng, rng.choice([2, 5, 10, 30])))
+    check(rng, *shimmed_batch(rng, rng.choice([2, 5, 10, 30])))
