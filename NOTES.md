@@ -33,6 +33,9 @@ None.
 - No leftover part would make a failing kit pass, at any rotation. This rule and the one above may miss
   a kit whose error would be within 0.001 nm of rounding up to a failure.
 - The same files always give the same cards.
+- Moving a tray of shims, even past another, changes only where its rows are printed. The exception is a
+  kit whose error is so near a rounding edge that the order of adding decides it.
+- A design with an empty tray of shims may get other cards than one with no such tray.
 - Measurements and sensitivities are within ±1,000,000, so that the arithmetic stays finite. A wedge
   isn't negative, and its angle is within ±360.
 - A design needs a tray of elements. Its trays' names must look different, by the rule for serials

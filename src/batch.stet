@@ -26,6 +26,18 @@ pub fn Batch.step_for(self, tray: Size) -> RotationStep {
   if @trays[tray].slot.kind.can_rotate { @rotation_step } else { 360 }
 }
 
+// The trays' positions, in the order that a search must take them so that it doesn't matter where
+// the design lists its shims. Required trays keep their order, and trays of shims go by name.
+pub fn Batch.tray_order(self, shims_first: Bool = false) -> List<Size> {
+  positions = List.filled_by(@trays.size, at => Size(at))
+  required = positions.filter(at => @trays[at].slot.kind.is_required)
+  shims = positions
+    .filter(at => not @trays[at].slot.kind.is_required)
+    .sorted_by(at => @trays[at].slot.name[..])
+
+  if shims_first { shims + required } else { required + shims }
+}
+
 pub fn Batch.has_shims(self) -> Bool {
   @trays.any(tray => not tray.slot.kind.is_required and not tray.parts.is_empty())
 }

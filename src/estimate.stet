@@ -7,6 +7,7 @@ import ./legacy { Effect, Legacy }
 
 pub type Estimator {
   effects: List<List<Effect>>,  // by tray, and then by part
+  order: List<Size>,            // the order of adding, which can change a sum's last bits
   pub readonly focus_limit: F64,
   pub readonly lopsidedness_limit: F64,
 }
@@ -14,6 +15,7 @@ pub type Estimator {
 pub fn Estimator.new(batch: Batch) -> Estimator {
   Estimator {
     effects: batch.trays.map(tray => Legacy.effects(tray)),
+    order: batch.tray_order(),
     focus_limit: unrounded_limit(batch.tolerances.focus),
     lopsidedness_limit: unrounded_limit(batch.tolerances.lopsidedness),
   }
@@ -56,8 +58,10 @@ pub fn opposing_rotation(part: F64?, rest: F64?, step: RotationStep) -> Degrees 
 // The sum of a kit's effects, apart from that of its part from `skipped_tray`.
 pub fn Estimator.total(self, kit: Kit, skipped_tray: Size? = none) -> Effect {
   var total = Effect {}
-  for tray, entry in kit.picks {
-    if entry is some(pick) and tray != skipped_tray { total = add(total, @effect_of(tray, pick)) }
+  for tray in @order {
+    if kit.picks[tray] is some(pick) and tray != skipped_tray {
+      total = add(total, @effect_of(tray, pick))
+    }
   }
 
   total

@@ -1,6 +1,5 @@
 // The last steps of a matching. The search works on one tray of one group of kits at a time, so it
 // can leave a kit that anyone could improve by reading its card. These see the whole batch.
-import ./batch { Tray }
 import ./design { RotationStep }
 import ./estimate { Estimator, add, direction, opposing_rotation }
 import ./kit { Kit, Pick, unused_parts }
@@ -9,12 +8,13 @@ import ./plan { Plan, passes }
 
 // A failing kit loses all of its shims, and a passing kit any one or two that it passes without.
 pub fn drop_needless_shims(plan: Plan, estimator: Estimator) -> List<Kit> {
+  shim_trays = plan.batch.tray_order().filter(at => not plan.batch.trays[at].slot.kind.is_required)
   var kits = copy plan.kits
   for at, edit kit in kits {
     if passes(plan.predictions[at], plan.batch.tolerances) {
-      while with_fewer_shims(kit, plan.batch.trays, estimator) is some(lighter) { kit = lighter }
+      while with_fewer_shims(kit, shim_trays, estimator) is some(lighter) { kit = lighter }
     } else {
-      for tray in shims_in(kit, plan.batch.trays) { kit.picks[tray] = none }
+      for tray in shim_trays { kit.picks[tray] = none }
     }
   }
 
@@ -22,8 +22,8 @@ pub fn drop_needless_shims(plan: Plan, estimator: Estimator) -> List<Kit> {
 }
 
 // Two shims may only cancel each other, and then neither can come out alone.
-fn with_fewer_shims(kit: Kit, trays: [Tray], estimator: Estimator) -> Kit? {
-  shims = shims_in(kit, trays)
+fn with_fewer_shims(kit: Kit, shim_trays: [Size], estimator: Estimator) -> Kit? {
+  shims = shim_trays.filter(tray => kit.picks[tray] is not none)
   for at, first in shims {
     for second in shims[at..] {
       var lighter = copy kit
@@ -36,13 +36,6 @@ fn with_fewer_shims(kit: Kit, trays: [Tray], estimator: Estimator) -> Kit? {
   none
 }
 
-// The optional trays that the kit has a part from.
-fn shims_in(kit: Kit, trays: [Tray]) -> List<Int> {
-  List
-    .filled_by(trays.size, at => at)
-    .filter(at => not trays[at].slot.kind.is_required and kit.picks[at] is not none)
-}
-
 // Offers each leftover part to every failing kit, until none would save one. Shims come last.
 pub fn use_leftovers(plan: Plan, estimator: Estimator) -> List<Kit> {
   trays = plan.batch.trays
@@ -51,8 +44,7 @@ pub fn use_leftovers(plan: Plan, estimator: Estimator) -> List<Kit> {
     .filled_by(kits.size, at => at)
     .filter(at => not passes(plan.predictions[at], plan.batch.tolerances))
 
-  order = List.filled_by(trays.size, at => at).sorted_by(at => not trays[at].slot.kind.is_required)
-  for tray in order {
+  for tray in plan.batch.tray_order() {
     var vacancies = failing
       .map(at => Vacancy.new(at, estimator.total(kits[at], skipped_tray: tray)))
       .sorted_by(vacancy => vacancy.rest.focus)

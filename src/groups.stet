@@ -20,8 +20,8 @@ pub fn split(
   if kits.is_empty() { return [] }
   empty = Group { kits: [], parts: List.filled(batch.trays.size, []) }
   var groups = List.filled(kits.size.ceil_div(max_kits), empty)
-  for at, tray in batch.trays {
-    var spares = unused_parts(kits, at, tray.parts.size)
+  for at in batch.tray_order() {
+    var spares = unused_parts(kits, at, batch.trays[at].parts.size)
     rng.shuffle(edit spares)
     for dealt, part in spares { groups[dealt % groups.size].parts[at].push(part) }
   }

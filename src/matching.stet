@@ -65,9 +65,9 @@ fn improve(batch: Batch, take start: Plan, rounds: Int) -> Plan {
   estimator = Estimator.new(batch)
   var rng = random.new(1)  // The seed is fixed, so that a batch always gets the same cards.
   var kits = copy start.kits, best = start
-  for _ in 0..rounds {
+  for round in 0..rounds {
     if best.passing_count() == kits.size { break }
-    search.rescue(edit kits, batch, estimator, edit rng)
+    search.rescue(edit kits, round, batch, estimator, edit rng)
     best = better(best, Plan.judge(batch, kits))
   }
 

@@ -173,7 +173,7 @@ test "the most extreme measurements and tolerances can be matched" {
     tray.parts[0].wedge = 1e6
   }
 
-  expect counts(batch_of(trays, focus: 0, lopsidedness: 0)) == (1, 2)
+  expect counts(batch_of(trays, focus: 0, lopsidedness: 0)) == (1, 3)
   expect counts(batch_of(trays, focus: 9e15, lopsidedness: 9e15)) == (3, 3)
 }
 

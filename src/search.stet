@@ -18,21 +18,29 @@ const sweeps_per_round = 2
 const max_group_kits = 100
 
 // Rematching soon reaches kits that no single tray can improve. So a round first scrambles the kits
-// that fail, which have nothing to lose.
-pub fn rescue(edit kits: List<Kit>, batch: Batch, estimator: Estimator, edit rng: random.Rng) {
+// that fail, which have nothing to lose. Dealing shims first saves some lenses, and dealing them
+// last saves others, so the rounds take turns.
+pub fn rescue(
+  edit kits: List<Kit>,
+  round: Int,
+  batch: Batch,
+  estimator: Estimator,
+  edit rng: random.Rng,
+) {
   scramble_failures(edit kits, batch, estimator, edit rng)
-  rematch(edit kits, :rescue, batch, estimator, edit rng)
+  order = batch.tray_order(shims_first: round % 2 == 1)
+  rematch(edit kits, :rescue, order, batch, estimator, edit rng)
 }
 
 pub fn polish(edit kits: List<Kit>, batch: Batch, estimator: Estimator, edit rng: random.Rng) {
-  rematch(edit kits, :polish, batch, estimator, edit rng)
+  rematch(edit kits, :polish, batch.tray_order(), batch, estimator, edit rng)
 }
 
 // Deals the failing kits' parts out among them at random, and at random rotations.
 fn scramble_failures(edit kits: [Kit], batch: Batch, estimator: Estimator, edit rng: random.Rng) {
   failing = List.filled_by(kits.size, at => at).filter(at => not estimator.passes(kits[at]))
 
-  for tray in 0..batch.trays.size {
+  for tray in batch.tray_order() {
     step = batch.step_for(tray)
     var entries = failing.map(at => kits[at].picks[tray])
     rng.shuffle(edit entries)
@@ -46,6 +54,7 @@ fn scramble_failures(edit kits: [Kit], batch: Batch, estimator: Estimator, edit 
 fn rematch(
   edit kits: List<Kit>,
   goal: Goal,
+  order: [Size],
   batch: Batch,
   estimator: Estimator,
   edit rng: random.Rng,
@@ -54,7 +63,7 @@ fn rematch(
   dealt.parallel_each((_, edit group) => {
     for _ in 0..sweeps_per_round {
       if goal is :rescue and group.kits.all(kit => estimator.passes(kit)) { break }
-      for tray in 0..batch.trays.size { rematch_tray(edit group, tray, goal, batch, estimator) }
+      for tray in order { rematch_tray(edit group, tray, goal, batch, estimator) }
     }
   })
 
