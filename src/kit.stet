@@ -16,6 +16,17 @@ pub fn Kit.is_drawn_from(self, trays: [Tray]) -> Bool {
   }
 }
 
+// The kit with all of its shims taken out, or none if it has none.
+pub fn Kit.without_shims(self, trays: [Tray]) -> Kit? {
+  picks = List.filled_by(trays.size, at => if trays[at].slot.kind.is_required {
+    @picks[at]
+  } else {
+    none
+  })
+
+  if picks == @picks { none } else { Kit { picks } }
+}
+
 // The positions of a tray's parts that none of the kits has, in order.
 pub fn unused_parts(kits: [Kit], tray: Size, part_count: Size) -> List<Size> {
   var is_used = List.filled(part_count, false)

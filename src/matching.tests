@@ -243,3 +243,15 @@ test "moving a tray of shims changes no kit" (seed: u32, place: u8) {
     expect picks_by_name(moved) == picks_by_name(batch)
   }
 }
+
+test "parts are traded between kits to save a shim" {
+  batch = batch_of([
+    tray_of("lens", :element, [2.0, -1.0, 9.0]),
+    tray_of("ring", :spacer, [-1.0, 5.0, 4.0]),
+    tray_of("shim", :shim, [-7.0, -12.0]),
+  ])
+
+  rematched = compare(batch).rematched
+  expect rematched.passing_count() == 2
+  expect rematched.kits.count(kit => kit.picks[2] is not none) == 1
+}

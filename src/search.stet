@@ -9,9 +9,11 @@ import ./kit { Kit, Pick }
 
 // While kits are being rescued, one that passes gives up its margin to help the others, and shims
 // are nearly free. Polishing wins the margins back, and takes out the shims that aren't needed.
+// A whole group's shims and margins cost less than one failure, so it never gives up a lens for
+// them.
 table Goal | margin_weight: F64 | shim_cost: F64 {
   rescue   | 0.01               | 0.01
-  polish   | 1.0                | 100.0
+  polish   | 1.0                | 8.0
 }
 
 const sweeps_per_round = 2
@@ -77,6 +79,9 @@ fn rematch_tray(edit group: Group, tray: Size, goal: Goal, batch: Batch, estimat
   if parts.is_empty() { return }
   directions = parts.map(part => direction(estimator.effect_of(tray, Pick { part })))
 
+  // While polishing, a kit can also give up its shims for a part that it passes with alone.
+  can_save_shims = goal is :polish and kind.is_required and batch.has_shims()
+
   // There's a row for each kit, and a column for each part at its best rotation in that kit. In an
   // optional tray, there are also enough columns for every kit to take nothing.
   blank_count = if kind.is_required { 0 } else { group.kits.size }
@@ -84,21 +89,35 @@ fn rematch_tray(edit group: Group, tray: Size, goal: Goal, batch: Batch, estimat
   for kit in group.kits {
     rest = estimator.total(kit, skipped_tray: tray)
     rest_direction = direction(rest)
+    lighter = if can_save_shims { kit.without_shims(batch.trays) } else { none }
+    lighter_rest = lighter.map(each => estimator.total(each, skipped_tray: tray))
+    has_shim = not kind.is_required or lighter is not none
     for column, part in parts {
       pick = Pick { part, rotation: opposing_rotation(directions[column], rest_direction, step) }
-      strain = estimator.strain(add(rest, estimator.effect_of(tray, pick)))
+      effect = estimator.effect_of(tray, pick)
+      var cost = goal.cost(estimator.strain(add(rest, effect)), has_shim)
+      if lighter_rest is some(others) {
+        cost = min(cost, goal.cost(estimator.strain(add(others, effect)), has_shim: false))
+      }
+
       picks.push(pick)
-      costs.push(goal.cost(strain, adds_shim: not kind.is_required))
+      costs.push(cost)
     }
 
     picks.grow_by(blank_count, none)
-    costs.grow_by(blank_count, goal.cost(estimator.strain(rest), adds_shim: false))
+    costs.grow_by(blank_count, goal.cost(estimator.strain(rest), has_shim: false))
   }
 
   columns = parts.size + blank_count
   for row, assigned in graph.min_cost_assignment(group.kits.size, columns, costs) {
     column = assigned else panic("there's a column for every kit")
-    group.kits[row].picks[tray] = picks[row * columns + column]
+    edit kit = group.kits[row]
+    kit.picks[tray] = picks[row * columns + column]
+    if can_save_shims
+        and kit.without_shims(batch.trays) is some(lighter)
+        and estimator.passes(lighter) {
+      kit = lighter
+    }
   }
 }
 
@@ -107,9 +126,9 @@ const cost_units = 1e6
 
 // Failing costs far more than anything else. The rest draws every kit toward no error at all, and
 // is a logarithm so that a hopeless kit doesn't take the parts that would save a near miss.
-fn Goal.cost(self, strain: Strain, adds_shim: Bool) -> u32 {
+fn Goal.cost(self, strain: Strain, has_shim: Bool) -> u32 {
   error = (1.0 + strain.focus + strain.lopsidedness).ln()
   var total = if strain.passes() { error * @margin_weight } else { error + failure_cost }
-  if adds_shim { total += @shim_cost }
+  if has_shim { total += @shim_cost }
   u32((total * cost_units).to_int() else panic("measurements are bounded, so a strain is finite"))
 }

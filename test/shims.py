@@ -37,7 +37,7 @@ def with_shims_moved(rng, design):
 
 
 def check(rng, design, rows):
-    """Returns how many lenses pass."""
+    """Returns how many lenses pass, and how many shims their cards call for."""
     shim_trays = {tray["name"] for tray in design["trays"] if tray["kind"] == "shim"}
     printed = report(design, rows)
     plain = report(design, [row for row in rows if row["tray"] not in shim_trays])
@@ -46,7 +46,8 @@ def check(rng, design, rows):
         assert cards(printed) == cards(plain), f"shims changed the cards, and gained nothing:\n{design}"
     moved = report(with_shims_moved(rng, design), rows)
     assert unordered(moved) == unordered(printed), f"the shims' place changed the result:\n{design}"
-    return passing_count(printed)
+    rows_on_cards = [line.split() for card in cards(printed) for line in card.split("\n")]
+    return passing_count(printed), sum(name in shim_trays and serial != "(leave" for name, serial, *_ in rows_on_cards)
 
 
 def full_batch(rng, focus, lopsidedness, extra_power=0):
@@ -57,12 +58,14 @@ def full_batch(rng, focus, lopsidedness, extra_power=0):
 
 
 rng = random.Random(1)
-check(rng, *full_batch(rng, 2, 0.5))
-check(rng, *full_batch(rng, 8, 3))
+lenses, shims = check(rng, *full_batch(rng, 2, 0.5))
+assert lenses >= 997 and shims <= 5, (lenses, shims)
+assert check(rng, *full_batch(rng, 8, 3)) == (1_000, 0)
 check(rng, *full_batch(rng, 2, 0.5, extra_power=-3))
 
 # About 840 of these pass without shims.
-assert check(rng, *full_batch(rng, 2, 0.5, extra_power=3)) >= 995
+lenses, shims = check(rng, *full_batch(rng, 2, 0.5, extra_power=3))
+assert lenses >= 995 and shims <= 350, (lenses, shims)
 
 for sizes in [SMALL_SIZES] * 200 + [[101, 130, 210]] * 4:
     check(rng, *random_batch(rng, sizes))
