@@ -2,6 +2,7 @@
 // decides whether they're kept.
 import random
 import ./batch { Batch }
+import ./ceiling
 import ./estimate { Estimator }
 import ./finish
 import ./legacy { Legacy }
@@ -18,7 +19,8 @@ pub type Comparison { pub readonly sorted: Plan, pub readonly rematched: Plan }
 // On trial batches, four times as many rounds saved only one or two more lenses in a hundred.
 const max_rounds = 40
 
-// Shims get fewer rounds after a whole search without them, so that both take under twice as long.
+// A batch with shims may be searched three times, and these keep that under twice the time of one.
+const trial_rounds = 10
 const follow_up_rounds = 20
 
 pub fn compare(batch: Batch) -> Comparison {
@@ -40,11 +42,21 @@ pub fn compare(batch: Batch) -> Comparison {
 // A shim that's fitted early can lead the search astray, so it first does all it can without them.
 fn rematch(batch: Batch, take sorted: Plan) -> Plan {
   if not batch.has_shims() { return improve(batch, sorted, max_rounds) }
+
+  // That's slowest just where shims are needed most. So it's skipped if a short trial with shims
+  // already passes more lenses than any kits without them could.
+  estimator = Estimator.new(batch)
+  most_without_shims = ceiling.without_shims(batch, estimator, sorted.kits.size)
+  if most_without_shims < sorted.kits.size {
+    trial = improve(batch, sorted, trial_rounds)
+    if trial.passing_count() > most_without_shims { return improve(batch, trial, max_rounds) }
+  }
+
   plain = rematch_without_shims(batch, sorted)
   if plain.passing_count() == plain.kits.size { return plain }
 
   // Any shim that saves one of these kits goes in first, so that they can't be returned without it.
-  offered = Plan.judge(batch, finish.use_leftovers(plain, Estimator.new(batch)))
+  offered = Plan.judge(batch, finish.use_leftovers(plain, estimator))
   shimmed = improve(batch, better(plain, offered), follow_up_rounds)
   if shimmed.passing_count() > plain.passing_count() { shimmed } else { plain }
 }

@@ -255,3 +255,9 @@ test "parts are traded between kits to save a shim" {
   expect rematched.passing_count() == 2
   expect rematched.kits.count(kit => kit.picks[2] is not none) == 1
 }
+
+test "a batch that plainly needs shims isn't first searched without them" {
+  batch = batch_of([tray_of("lens", :element, [0.0, 9.0]), tray_of("shim", :shim, [-9.0])])
+  expect counts(batch) == (1, 2)
+  expect Legacy.predict.calls.size < max_rounds
+}
