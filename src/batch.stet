@@ -39,11 +39,21 @@ pub fn Batch.tray_order(self, shims_first: Bool = false) -> List<Size> {
 }
 
 pub fn Batch.has_shims(self) -> Bool {
+  claim result == any tray in @trays { tray.slot.kind is :shim and tray.parts.size > 0 }
+
   @trays.any(tray => not tray.slot.kind.is_required and not tray.parts.is_empty())
 }
 
 // The batch that the same files would give with every shim's row deleted.
 pub fn Batch.without_shims(self) -> Batch {
+  claim result.tolerances == @tolerances and result.rotation_step == @rotation_step
+  claim result.trays.size == @trays.size and every at, tray in @trays {
+    identical(
+      result.trays[at],
+      if tray.slot.kind is :shim { Tray { ..tray, parts: [] } } else { tray },
+    )
+  }
+
   trays =
     @trays.map(tray => if tray.slot.kind.is_required { tray } else { Tray { ..tray, parts: [] } })
   Batch { tolerances: @tolerances, rotation_step: @rotation_step, trays }

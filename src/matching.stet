@@ -5,6 +5,7 @@ import ./batch { Batch }
 import ./ceiling
 import ./estimate { Estimator }
 import ./finish
+import ./kit { Kit }
 import ./legacy { Legacy }
 import ./plan { Plan, was_predicted }
 import ./search
@@ -35,12 +36,39 @@ pub fn compare(batch: Batch) -> Comparison {
     was_predicted(result.sorted) and was_predicted(result.rematched)
   }
 
+  claim if succeeds and batch.has_shims() { gains_from_any_shims(result.rematched) }
+
   sorted = Plan.judge(batch, Legacy.pair_sorted(batch.trays))
   Comparison { rematched: rematch(batch, sorted), sorted }
 }
 
+// The plan is the one that was found without shims, or passes more lenses than it. If there was no
+// such search, it passes more than the ceiling on one.
+spec fn gains_from_any_shims(plan: Plan) -> Bool {
+  any rematch_without_shims(_, _) returned plain {
+    identical(plan, plain) or plan.passing_count() > plain.passing_count()
+  } or any ceiling.without_shims(_, _, _) returned most { plan.passing_count() > most }
+}
+
+spec fn has_no_shim(kit: Kit, batch: Batch) -> Bool {
+  every at, tray in batch.trays {
+    if tray.slot.kind is :shim { kit.picks.get(at) is some(none) }
+  }
+}
+
+// The later plan has as many kits for the same batch, and the old module passes no fewer of them.
+spec fn is_no_worse(later: Plan, earlier: Plan, batch: Batch) -> Bool {
+  later.passing_count() >= earlier.passing_count()
+    and later.kits.size == earlier.kits.size
+    and (identical(later.batch, batch) or not identical(earlier.batch, batch))
+    and (identical(later, earlier) or was_predicted(later))
+}
+
 // A shim that's fitted early can lead the search astray, so it first does all it can without them.
 fn rematch(batch: Batch, take sorted: Plan) -> Plan {
+  claim if succeeds { is_no_worse(result, old sorted, batch) }
+  claim if succeeds and batch.has_shims() { gains_from_any_shims(result) }
+
   if not batch.has_shims() { return improve(batch, sorted, max_rounds) }
 
   // That's slowest just where shims are needed most. So it's skipped if a short trial with shims
@@ -63,16 +91,18 @@ fn rematch(batch: Batch, take sorted: Plan) -> Plan {
 
 // The kits that the same files would get with every shim's row deleted.
 fn rematch_without_shims(batch: Batch, take sorted: Plan) -> Plan {
+  claim if succeeds { is_no_worse(result, old sorted, batch) }
+  claim if succeeds {
+    every kit in result.kits { has_no_shim(kit, batch) }
+  }
+
   bare = batch.without_shims()
   found = improve(bare, Plan.judge(bare, sorted.kits), max_rounds)
   better(sorted, Plan.judge(batch, found.kits))
 }
 
 fn improve(batch: Batch, take start: Plan, rounds: Int) -> Plan {
-  claim if succeeds { result.passing_count() >= (old start).passing_count() }
-  claim if succeeds { result.kits.size == (old start).kits.size }
-  claim if succeeds and identical((old start).batch, batch) { identical(result.batch, batch) }
-  claim if succeeds { identical(result, old start) or was_predicted(result) }
+  claim if succeeds { is_no_worse(result, old start, batch) }
 
   estimator = Estimator.new(batch)
   var rng = random.new(1)  // The seed is fixed, so that a batch always gets the same cards.
