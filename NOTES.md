@@ -1,7 +1,14 @@
 # Notes
 
 ## Open questions
-None.
+- **May some runs with shims take more than twice as long as when there was only one search?** The
+  ticket's own batches don't, but two kinds do. Rules 7 and 8 and saving shims were put first.
+  - Shims save a few lenses, and only a whole search without them can show it. With the example's
+    elements 0.7 units high in power, at ±2 and 0.5, 1,000 kits take 1 s, against 0.4 s with the shim
+    tray last. The ratio can be higher at looser tolerances.
+  - The shim tray is first, the tolerances are loose and the parts are far off. One search ended almost
+    at once there, by shimming most kits. With the power 6 units high, at ±8 and 3, 1,000 kits take
+    0.5 s against 0.05 s, and get half as many shims.
 
 ## Rules that must always hold
 1. Each kit has exactly one part from every required tray.

@@ -8,14 +8,14 @@ card for each kit, and how many lenses pass under the old sorted pairing and und
 
 ```text
 Kit 1: PASS
-  front   F12          rotate 60°
-  gap1    A07
-  middle  M05          rotate 300°
-  gap2    B02
-  rear    R09          rotate 210°
+  front   F09          rotate 330°
+  gap1    A08
+  middle  M01          rotate 180°
+  gap2    B14
+  rear    R08          rotate 270°
   shim    (leave out)
-  focus error   1.195 µm  within ±8.000
-  lopsidedness  0.164 µm  within 3.000
+  focus error   2.250 µm  within ±8.000
+  lopsidedness  0.065 µm  within 3.000
 
 …
 
@@ -62,13 +62,18 @@ plus the rotation, and lopsidedness is the length of the arrows' sum.
 
 The search starts from the old kits, in random groups of up to 100 that change in each round. In a
 group, it holds all but one tray still, deals that tray out in the best way, with each part at its
-best rotation, and moves on to the next tray. At the end it takes out needless shims, and offers
-every leftover part to every failing kit. After each round and each of those steps the C module
-judges the kits, and they're kept only if no fewer pass. It can miss the best possible matching, and
-may use more shims than it has to.
+best rotation, and moves on to the next tray. At the end it trades parts to save shims, takes out
+needless ones, and offers every leftover part to every failing kit. After each round and each of those
+steps the C module judges the kits, and they're kept only if no fewer pass. It can miss the best
+possible matching, and may use more shims than it has to.
 
-With six trays, 1,000 kits take about 0.2 s and 100,000 about 20 s on four cores, or a minute if a
-third of them fail. The last step's time can grow with the failing kits times the leftover parts.
+A batch with shims is first searched without them. If some kits still fail, the search goes on with
+shims, and its kits are used only if more lenses pass. The first search is skipped when it couldn't
+win: adding up the parts' focus errors gives a ceiling on the lenses that can pass without shims, and
+a short trial with shims may already beat that. Where the design lists a tray of shims doesn't matter.
+
+With six trays, 1,000 kits take about 0.5 s and 100,000 about 50 s on four cores, or 90 s if a fifth
+of them fail. The last step's time can grow with the failing kits times the leftover parts.
 
 ## How far it's checked
 
@@ -78,6 +83,9 @@ third of them fail. The last step's time can grow with the failing kits times th
   its own name.
 - The new matching never has fewer passing lenses than the old pairing. Both are counted from the C
   module's predictions for their own kits, and the old kits are the ones that the C module chose.
+- In a batch with shims, the new matching is the one that was found without shims, and has none, or it
+  passes more lenses than that one. If that search was skipped, it passes more than the ceiling. That
+  the search gives what deleting the shims' rows would, and that the ceiling is right, are only tested.
 - A lens counts as passing exactly when its predicted focus error and lopsidedness, as rounded to the
   nanometer, are both within tolerance.
 - A card has one kit's serials and rotations, and that kit's predicted errors. It says PASS exactly
@@ -106,9 +114,13 @@ A second check that can't be skipped sees that the new matching has as many kits
 - That the old pairing makes as many kits as the trays allow, that the search's kits pass the checks,
   and how many lenses it saves.
 - That no card has needless shims, and no leftover part would save a failing kit (see NOTES.md).
+- That moving a tray of shims changes only where its rows are printed, and how few shims are used.
 - The cards' order and layout, the limits printed on them, and the list of leftover parts.
 
 test/audit.py works out every card and both counts again from the input files. It tries the example's
 trays with up to 20,000 kits, some 400 made-up designs with any kinds, order, sensitivities and sorting
 of trays, whose rows and columns are shuffled, and 300 with several trays of shims. It also expects a
 needed blank or a repeated serial to be refused.
+
+test/shims.py runs some 300 batches again with the shims' rows deleted, and with their trays moved,
+and compares the reports. Four of them have 1,000 parts in each tray.

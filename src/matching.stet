@@ -20,7 +20,8 @@ pub type Comparison { pub readonly sorted: Plan, pub readonly rematched: Plan }
 // On trial batches, four times as many rounds saved only one or two more lenses in a hundred.
 const max_rounds = 40
 
-// A batch with shims may be searched three times, and these keep that under twice the time of one.
+// A batch with shims may be searched three times, and these keep that under twice the rounds of
+// one.
 const trial_rounds = 10
 const follow_up_rounds = 20
 
@@ -71,8 +72,8 @@ fn rematch(batch: Batch, take sorted: Plan) -> Plan {
 
   if not batch.has_shims() { return improve(batch, sorted, max_rounds) }
 
-  // That's slowest just where shims are needed most. So it's skipped if a short trial with shims
-  // already passes more lenses than any kits without them could.
+  // Searching without shims is slowest just where they're needed most. So it's skipped if a short
+  // trial with shims already passes more lenses than any kits without them could.
   estimator = Estimator.new(batch)
   most_without_shims = ceiling.without_shims(batch, estimator, sorted.kits.size)
   if most_without_shims < sorted.kits.size {
@@ -83,7 +84,8 @@ fn rematch(batch: Batch, take sorted: Plan) -> Plan {
   plain = rematch_without_shims(batch, sorted)
   if plain.passing_count() == plain.kits.size { return plain }
 
-  // Any shim that saves one of these kits goes in first, so that they can't be returned without it.
+  // Shims are offered to these very kits first. Otherwise the search could end in a tie, and they'd
+  // be returned with a shim left over that saves one of them.
   offered = Plan.judge(batch, finish.use_leftovers(plain, estimator))
   shimmed = improve(batch, better(plain, offered), follow_up_rounds)
   if shimmed.passing_count() > plain.passing_count() { shimmed } else { plain }
