@@ -83,9 +83,9 @@ of them fail. The last step's time can grow with the failing kits times the left
   its own name.
 - The new matching never has fewer passing lenses than the old pairing. Both are counted from the C
   module's predictions for their own kits, and the old kits are the ones that the C module chose.
-- In a batch with shims, the new matching is the one that was found without shims, and has none, or it
-  passes more lenses than that one. If that search was skipped, it passes more than the ceiling. That
-  the search gives what deleting the shims' rows would, and that the ceiling is right, are only tested.
+- In a batch with shims, the new matching is the one that was found without shims, which has none, or it
+  passes more lenses than that one or than the ceiling. That the first search gives what deleting the
+  shims' rows would, and that the ceiling is right, are only tested.
 - A lens counts as passing exactly when its predicted focus error and lopsidedness, as rounded to the
   nanometer, are both within tolerance.
 - A card has one kit's serials and rotations, and that kit's predicted errors. It says PASS exactly
