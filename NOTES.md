@@ -1,14 +1,9 @@
 # Notes
 
 ## Open questions
-- **May some runs with shims take more than twice as long as when there was only one search?** The
-  ticket's own batches don't, but two kinds do. Rules 7 and 8 and saving shims were put first.
-  - Shims save a few lenses, and only a whole search without them can show it. With the example's
-    elements 0.7 units high in power, at ±2 and 0.5, 1,000 kits take 1 s, against 0.4 s with the shim
-    tray last. The ratio can be higher at looser tolerances.
-  - The shim tray is first, the tolerances are loose and the parts are far off. One search ended almost
-    at once there, by shimming most kits. With the power 6 units high, at ±8 and 3, 1,000 kits take
-    0.5 s against 0.05 s, and get half as many shims.
+- **What should a resume do about a built kit whose part has broken?** The ticket refuses the run, so the
+  bench has to change each `built` on that kit to `withdrawn`. That frees its other parts, though they may
+  still be in the barrel, unless their rows are deleted from the parts file.
 
 ## Rules that must always hold
 1. Each kit has exactly one part from every required tray.
@@ -22,6 +17,12 @@
    with every shim's row deleted.
 8. No card calls for a shim unless the batch passes more lenses than it does without shims. If it
    passes no more, its cards are exactly those of the batch without shims.
+9. A built kit never changes, and none of its parts goes into another kit or is listed as left over.
+10. Along a chain of saves and resumes, a kit number never comes to mean other parts or rotations.
+11. A carried kit says PASS only if today's measurements meet today's tolerances.
+
+In a resumed run, the parts in no carried kit are matched exactly as if they were the whole parts file.
+Rules 4, 7 and 8, and those below about the number of kits, shims and leftovers, cover only those parts.
 
 ## Other rules
 - The stand-in in legacy/ is accepted as the old module.
@@ -39,6 +40,7 @@
 - A failing kit has no shims, and a passing kit has no one or two shims that it would pass without.
 - No leftover part would make a failing kit pass, at any rotation. This rule and the one above may miss
   a kit whose error would be within 0.001 nm of rounding up to a failure.
+- Rules 7 and 8 and saving shims come before speed, so a run with shims may be several times slower.
 - The same files always give the same cards.
 - Moving a tray of shims, even past another, changes only where its rows are printed. The exception is a
   kit whose error is so near a rounding edge that the order of adding decides it.
@@ -54,3 +56,20 @@
 - Serials that differ only in invisible characters, in the kind or number of spaces between words or
   around them, or in how an accent is encoded are the same serial, so a file can't list both. A serial
   that a card would show as nothing, or as "(leave out)", is refused.
+
+## Saving and resuming
+- A built kit is carried over even if it fails, and the run is refused if it isn't whole. An unmarked
+  kit is carried over if it's whole and passes now. Every other kit is withdrawn.
+- New kits are numbered on from the file's highest number, and a withdrawn kit keeps a row for ever.
+- A kit number is at most 9,223,372,036,854,775,807. A file with a higher one is refused, and so is a run
+  whose new kits would need one. 007 and 7 are the same kit.
+- A spacer or a shim may have a rotation of 0 or a blank. With any other, its kit isn't whole.
+- A row like `7,withdrawn,,,` may be repeated, and withdraws kit 7 even if it has other rows.
+- The rows of a withdrawn kit are checked like any others, so a serial can't be in it and another kit.
+- If several built kits aren't whole, the refusal names the lowest.
+- A carried part's serial is printed and saved as today's parts file spells it.
+- `--save` may replace the file that `--resume` read under any name, such as `./kits.csv` or a link.
+- If that file changes during the run, as when the bench marks a kit, it's left alone and the exit code
+  is 3.
+- The kits are saved before the cards are printed, so they stay saved if the output is then lost.
+- A saved file has only the five columns, and its lines end in LF.
