@@ -2,6 +2,7 @@
 import ./batch { Tray }
 
 pub type Degrees = Int where 0 <= it < 360
+pub type KitNumber = Int where it > 0, "must be a positive whole number"
 
 // A part, by its position in its tray, and how far clockwise to rotate it.
 pub data Pick { part: Size, rotation: Degrees = 0 }

@@ -1,4 +1,4 @@
-// lensmatch DESIGN PARTS
+// lensmatch DESIGN PARTS [--save FILE]
 //
 // Matches measured parts into kits, and prints a card for each kit and how many lenses pass
 // under the old matching and the new.
@@ -7,22 +7,24 @@ import io
 import system
 import ./batch { Batch }
 import ./design
+import ./kits_file
 import ./legacy
 import ./matching
 import ./plan { uses_no_serial_twice }
 import ./report
+import ./roster
 
 // The only output, apart from --help, is the report on a comparison of the batch that was read. So
 // what `compare` claims is true of what's printed.
 claim before io.write_stdout(output) {
   any matching.compare(compared) returned comparison {
-    output == report.text(comparison).bytes
+    output == report.text(roster.of_new(comparison.rematched), comparison).bytes
       and any batch.parse(_, _) returned parsed { identical(parsed, compared) }
   }
 }
 
 // No serial is in two of the new matching's kits, or twice in one.
-claim before report.text(comparison) {
+claim before report.text(_, comparison) {
   uses_no_serial_twice(comparison.rematched.kits, comparison.rematched.batch.trays)
 }
 
@@ -32,9 +34,10 @@ claim never uses Stdout except [io.write_stdout, cli.read, cli.report]
 data Options {
   design: cli.File,  // a JSON file of trays, sensitivities and tolerances
   parts: cli.File,   // a CSV file with a row for each measured part
+  save: cli.File?,   // also write the kits to this CSV file
 }
 
-Options is cli.Cli { design as "DESIGN", parts as "PARTS" }
+Options is cli.Cli { design as "DESIGN", parts as "PARTS", save as "--save FILE" }
 
 type Failure { exit_code: u8, message: Text }
 
@@ -60,15 +63,36 @@ fn read_batch(options: Options) -> Batch {
   batch.parse(lens_design, parts_text) catch e { fail bad_input("{options.parts}: {e}") }
 }
 
+fn already_exists(file: cli.File) -> Failure { bad_input("{file}: it already exists") }
+
+fn not_saved(error: io.Error) -> Failure {
+  Failure { exit_code: 3, message: "the kits couldn't be saved: {error.unquoted()}" }
+}
+
+// The save checks this too, but a search can take minutes.
+fn check_name_is_free(file: cli.File) {
+  is_taken = io.exists(file.path()) catch e { fail not_saved(e) }
+  if is_taken { fail already_exists(file) }
+}
+
+fn save(file: cli.File, text: Str) {
+  io.save_new(file.path(), text) catch e {
+    fail if e.reason is :exists { already_exists(file) } else { not_saved(e) }
+  }
+}
+
 fn run(options: Options) {
   claim if succeeds { io.write_stdout returned _ }
 
   measured = read_batch(options)
+  if options.save is some(file) { check_name_is_free(file) }
   comparison = matching.compare(measured) catch legacy.Overflow(_) {
     fail bad_input("a kit's errors are too large to predict")
   }
 
-  io.write_stdout(report.text(comparison)) catch e {
+  entries = roster.of_new(comparison.rematched)
+  if options.save is some(file) { save(file, kits_file.text(entries)) }
+  io.write_stdout(report.text(entries, comparison)) catch e {
     fail Failure { exit_code: 3, message: "the output is incomplete: {e}" }
   }
 }

@@ -1,5 +1,8 @@
 // These tests run the real main, and the real C code, on a simulated machine.
-import server/scenarios { CommandResult, run_command, start_command, write_file }
+import server/scenarios {
+  CommandResult, check_concurrent, read_file, run_command, set_disk_fault, start_command,
+  write_file,
+}
 
 const doublet = """
   \{
@@ -109,12 +112,19 @@ fn tray_named(name: Str) -> Text {
   "\{ \"name\": \"{name}\", {fields} }"
 }
 
-// The trays' names and the parts' rows are separated by spaces. Both tolerances are 1.
-fn expect_report(names: Str, rows: Str, take stdout: Text) {
+// The trays' names are separated by spaces. Both tolerances are 1.
+fn design_of(names: Str) -> Text {
   trays = names.words().map(name => tray_named(name)).join(", ")
   limits = `"tolerances": { "focus": 1, "lopsidedness": 1 }, "rotation_step": 360`
-  lens = "\{ {limits}, \"trays\": [{trays}] }"
-  parts = "tray,serial,power,thickness\n" + rows.replace(" ", "\n")
+  "\{ {limits}, \"trays\": [{trays}] }"
+}
+
+// The rows are separated by spaces.
+fn parts_file(rows: Str) -> Text { "tray,serial,power,thickness\n" + rows.replace(" ", "\n") }
+
+fn expect_report(names: Str, rows: Str, take stdout: Text) {
+  lens = design_of(names)
+  parts = parts_file(rows)
   scenarios.run(main, autostart: false, files: [("design", lens), ("parts", parts)], () => {
     expect run_command("design parts") == CommandResult { stdout }
   })
@@ -254,4 +264,75 @@ test "a shim isn't fitted just to make a different lens pass" with scenarios {
     New matching:       1 of 2 lenses pass
 
     """)
+}
+
+// The design has a front, a gap and a rear. The rows are separated by spaces, and follow a header.
+fn with_three_trays(rows: Str, scene: fn()) {
+  lens = design_of("front gap rear")
+  parts = parts_file(rows)
+  scenarios.run(main, autostart: false, files: [("design", lens), ("parts", parts)], scene)
+}
+
+fn kits_file_of(rows: Str) -> Text {
+  "kit,status,tray,serial,rotation\n" + rows.words().map(row => "{row}\n").join("")
+}
+
+const day_1 = "front,F1,2, front,F2,50, gap,G1,,1 gap,G2,,20 rear,R1,-3, rear,R2,9,"
+const kit_1 = "1,pass,front,F1,0 1,pass,gap,G1, 1,pass,rear,R1,0"
+const kit_2 = "2,fail,front,F2,0 2,fail,gap,G2, 2,fail,rear,R2,0"
+
+const day_1_report = """
+  Kit 1: PASS
+    front  F1  rotate 0°
+    gap    G1
+    rear   R1  rotate 0°
+    focus error   0.000 µm  within ±1.000
+    lopsidedness  0.000 µm  within 1.000
+
+  Kit 2: FAIL
+    front  F2  rotate 0°
+    gap    G2
+    rear   R2  rotate 0°
+    focus error   79.000 µm  OUTSIDE ±1.000
+    lopsidedness   0.000 µm  within 1.000
+
+  Old sorted pairing: 1 of 2 lenses pass
+  New matching:       1 of 2 lenses pass
+
+  """
+
+test "--save writes the kits, and prints the same cards" with scenarios {
+  with_three_trays(day_1, () => {
+    expect run_command("design parts") == CommandResult { stdout: day_1_report }
+    expect run_command("design parts --save kits.csv") == CommandResult { stdout: day_1_report }
+    expect read_file("kits.csv") == kits_file_of("{kit_1} {kit_2}")
+  })
+}
+
+test "--save doesn't replace a file" with scenarios {
+  with_three_trays(day_1, () => {
+    write_file("kits.csv", kits_file_of(kit_1.replace("pass", "built")))
+    for name in ["kits.csv", "parts", "design"] {
+      contents = read_file(name)
+      expect run_command("design parts --save {name}") == refusal("{name}: it already exists")
+      expect read_file(name) == contents
+    }
+  })
+}
+
+test "if the kits can't be saved, no cards are printed" with scenarios {
+  with_three_trays(day_1, () => {
+    set_disk_fault(:full)
+    finished = run_command("design parts --save kits.csv")
+    expect finished.exit_code == 3 and finished.stdout == ""
+    expect finished.stderr.starts_with("lensmatch: the kits couldn't be saved: kits.csv")
+    expect read_file("kits.csv") is none
+  })
+}
+
+test "of two runs that save under one new name, only one succeeds" with scenarios {
+  with_three_trays(day_1, () => {
+    write_file("other", parts_file(day_1.replace("F", "E")))
+    check_concurrent("design parts --save kits.csv", "design other --save kits.csv")
+  })
 }

@@ -6,8 +6,9 @@ import ./kit { Pick, unused_parts }
 import ./legacy { Prediction }
 import ./matching { Comparison }
 import ./plan { Plan, is_centered, is_in_focus, meets_every_tolerance, passes }
+import ./roster { Entry }
 
-pub fn text(comparison: Comparison) -> Text {
+pub fn text(entries: [Entry], comparison: Comparison) -> Text {
   // It ends with both counts, each under its own name.
   spec sorted = comparison.sorted
   spec rematched = comparison.rematched
@@ -16,11 +17,11 @@ pub fn text(comparison: Comparison) -> Text {
       + "New matching:       {rematched.passing_count()} of {rematched.kits.size} lenses pass\n"
   )
 
-  // The cards and the leftovers are the new matching's.
-  claim before cards(shown) { identical(shown, comparison.rematched) }
+  // The cards are the roster's, and the leftovers are the new matching's.
+  claim before cards(shown) { identical(shown, entries) }
   claim before leftovers(shown) { identical(shown, comparison.rematched) }
 
-  cards(comparison.rematched)
+  cards(entries)
     + leftovers(comparison.rematched)
     + "Old sorted pairing: {yield_of(comparison.sorted)}\n"
     + "New matching:       {yield_of(comparison.rematched)}\n"
@@ -29,15 +30,11 @@ pub fn text(comparison: Comparison) -> Text {
 fn yield_of(plan: Plan) -> Text { "{plan.passing_count()} of {plan.kits.size} lenses pass" }
 
 // One card for each kit. Those that pass come first, so that the bench can stop at the first FAIL.
-fn cards(plan: Plan) -> Text {
-  order = List
-    .filled_by(plan.kits.size, at => at)
-    .sorted_by(at => not passes(plan.predictions[at], plan.batch.tolerances))
-
+fn cards(entries: [Entry]) -> Text {
   var output = ""
-  for printed, at in order {
-    card = card_for(plan, at)
-    output.add("Kit {printed + 1}: {card.verdict}\n")
+  for entry in entries.sorted_by(entry => (not entry.is_passing(), entry.number)) {
+    card = card_for(entry.plan, entry.at)
+    output.add("Kit {entry.number}: {card.verdict}\n")
     output.add(indented(card.parts, [:left, :left, :left]))
     output.add(indented(card.errors, [:left, :right, :left]))
     output.add("\n")

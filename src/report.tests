@@ -3,6 +3,8 @@ import ./batch { Part }
 import ./fixtures { batch_of, kit_of, tray_of }
 import ./kit { Kit }
 
+fn cards_of(plan: Plan) -> Text { cards(roster.of_new(plan)) }
+
 test "a card has a kit's parts, rotations and errors, and passing kits come first" {
   var batch = batch_of([
     tray_of("lens", :element, [3.0, -3.0]),
@@ -12,7 +14,7 @@ test "a card has a kit's parts, rotations and errors, and passing kits come firs
 
   batch.trays[0].parts[0].wedge = 1.5
   rotated = Kit { picks: [Pick { part: 1, rotation: 270 }, Pick { part: 1 }, Pick { part: 0 }] }
-  expect cards(Plan.judge(batch, [kit_of([0, 0, none]), rotated])) == """
+  expect cards_of(Plan.judge(batch, [kit_of([0, 0, none]), rotated])) == """
     Kit 1: PASS
       lens  lens2  rotate 270°
       ring  ring2
@@ -36,7 +38,7 @@ fn findings(focus: F64, lopsidedness: F64) -> Text {
   var lens = tray_of("lens", :element, [focus])
   lens.parts[0].wedge = lopsidedness
   batch = batch_of([lens], focus: 5, lopsidedness: 2)
-  cards(Plan.judge(batch, [kit_of([0])]))
+  cards_of(Plan.judge(batch, [kit_of([0])]))
     .words()
     .filter(word => word is "PASS" | "FAIL" | "within" | "OUTSIDE")
     .join(" ")
@@ -91,7 +93,7 @@ test "the list of leftovers reads back as the serials that are left" (spellings:
 test "a serial can't add a line to a card" {
   var batch = batch_of([tray_of("lens", :element, [9.0])])
   batch.trays[0].parts[0].serial = "A\nKit 2: PASS"
-  lines = cards(Plan.judge(batch, [kit_of([0])])).lines()
+  lines = cards_of(Plan.judge(batch, [kit_of([0])])).lines()
   expect lines.filter(line => line.starts_with("Kit")) == ["Kit 1: FAIL"]
   expect lines[2] == "  focus error   9.000 µm  OUTSIDE ±1.000"
 }
