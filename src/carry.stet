@@ -1,0 +1,120 @@
+// Which of an earlier run's kits go on as they are, and which parts that leaves to be matched.
+import ./batch { Batch, Tray }
+import ./kit { Degrees, Kit, KitNumber, Pick, unused_parts }
+import ./label { appearance }
+import ./plan { Plan, passes }
+
+// What the bench wrote against a kit.
+pub type Mark = unmarked | built | withdrawn
+
+// `label` is the appearance of the part's serial.
+pub data SavedPart { label: Text, rotation: Degrees = 0 }
+
+// There's one entry in `parts` for each of today's trays.
+pub data SavedKit { number: KitNumber, mark: Mark, parts: List<SavedPart?> }
+
+// Why a kit isn't whole.
+pub type Flaw = no_part | unlisted(Text) | bad_rotation(Degrees)
+pub data NotWhole { number: KitNumber, tray: Text, flaw: Flaw }
+
+pub NotWhole is Shown {
+  fn text(self) -> LogLine {
+    match @flaw {
+      :no_part => "kit {@number} is built, but has no part from the tray {@tray}"
+      :unlisted(serial) =>
+        "kit {@number} is built, but the parts file doesn't list {serial} in the tray {@tray}"
+      :bad_rotation(degrees) =>
+        "kit {@number} is built, but the design doesn't allow {degrees}° in the tray {@tray}"
+    }
+  }
+}
+
+pub data CarriedKit { number: KitNumber, is_built: Bool, kit: Kit }
+pub data WithdrawnKit { number: KitNumber, had_parts: Bool }
+
+// The lists are in the saved kits' order, and `plan` has today's prediction for each of `kits`.
+pub type Carryover {
+  pub readonly kits: List<CarriedKit>,
+  pub readonly plan: Plan,
+  pub readonly withdrawn: List<WithdrawnKit>,
+}
+
+pub fn over(batch: Batch, saved: [SavedKit]) -> Carryover {
+  from batch
+
+  whole = whole_kits(batch, saved)
+  today = Plan.judge(batch, whole.map(each => each.kit))
+  var kits = List<CarriedKit>()
+  for at, each in whole {
+    if each.is_built or passes(today.predictions[at], batch.tolerances) { kits.push(each) }
+  }
+
+  numbers = Set.of(kits.map(each => each.number))
+  withdrawn = saved.filter(each => not numbers.has(each.number)).map(each => WithdrawnKit {
+    number: each.number,
+    had_parts: each.parts.any(part => part is not none),
+  })
+
+  Carryover { plan: Plan.judge(batch, kits.map(each => each.kit)), kits, withdrawn }
+}
+
+// The batch that today's files would give with every carried part's row deleted.
+pub fn Carryover.free_parts(self) -> Batch {
+  batch = @plan.batch
+  trays = List.filled_by(batch.trays.size, at => {
+    tray = batch.trays[at]
+    Tray {
+      slot: tray.slot,
+      parts: unused_parts(@plan.kits, at, tray.parts.size).map(part => tray.parts[part]),
+    }
+  })
+
+  Batch { tolerances: batch.tolerances, rotation_step: batch.rotation_step, trays }
+}
+
+// The kits that are whole, and that the bench hasn't withdrawn. A built kit has to be whole.
+fn whole_kits(batch: Batch, saved: [SavedKit]) -> List<CarriedKit> {
+  positions = batch.trays.map(tray => positions_by_label(tray))
+  var kits = List<CarriedKit>()
+  for each in saved {
+    if each.mark is :withdrawn { continue }
+    kit = find_parts(each, batch, positions) catch e {
+      if each.mark is :built { fail e }
+      continue
+    }
+
+    kits.push(CarriedKit { number: each.number, is_built: each.mark is :built, kit })
+  }
+
+  kits
+}
+
+fn positions_by_label(tray: Tray) -> Map<Text, Size> {
+  var positions = Map<Text, Size>()
+  for at, part in tray.parts { positions[appearance(part.serial)] = at }
+  positions
+}
+
+fn find_parts(saved: SavedKit, batch: Batch, positions: [Map<Text, Size>]) -> Kit {
+  var picks = List<Pick?>()
+  for at, tray in batch.trays {
+    pick = find_part(saved.parts[at], batch, at, positions[at]) catch flaw {
+      fail NotWhole { number: saved.number, tray: tray.slot.name, flaw }
+    }
+
+    picks.push(pick)
+  }
+
+  Kit { picks }
+}
+
+fn find_part(entry: SavedPart?, batch: Batch, tray: Size, positions: Map<Text, Size>) -> Pick? {
+  some(saved) = entry else {
+    if batch.trays[tray].slot.kind.is_required { fail Flaw.no_part }
+    return none
+  }
+
+  part = positions.get(saved.label) else fail Flaw.unlisted(saved.label)
+  if saved.rotation % batch.step_for(tray) != 0 { fail Flaw.bad_rotation(saved.rotation) }
+  Pick { part, rotation: saved.rotation }
+}
