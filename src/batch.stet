@@ -204,7 +204,7 @@ fn Intake.add(edit self, row: Row) {
   edit tray =
     @trays.first_where(tray => tray.slot.name == row.tray) else fail Problem.unknown_tray(row.tray)
   serial = appearance(row.serial)
-  if serial == "" or serial == no_part { fail Problem.unreadable_serial }
+  if looks_like_no_part(serial) { fail Problem.unreadable_serial }
   if @serials.has(serial) { fail Problem.repeated_serial(row.serial) }
 
   tray.parts.push(row.to_part(tray.slot))
@@ -213,6 +213,8 @@ fn Intake.add(edit self, row: Row) {
 
 // What a card says in place of a serial, for a tray that the kit takes nothing from.
 pub const no_part = "(leave out)"
+
+pub fn looks_like_no_part(label: Str) -> Bool { label == "" or label == no_part }
 
 fn Row.to_part(self, slot: Slot) -> Part {
   // A row is refused exactly when it lacks something that the prediction or the sorting depends on.

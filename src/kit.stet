@@ -1,7 +1,7 @@
 // A kit is the parts for one lens.
 import ./batch { Tray }
 
-pub type Degrees = Int where 0 <= it < 360
+pub type Degrees = Int where 0 <= it < 360, "must be from 0 to 359"
 pub type KitNumber = Int where it > 0, "must be a positive whole number"
 
 // A part, by its position in its tray, and how far clockwise to rotate it.

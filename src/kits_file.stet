@@ -1,10 +1,19 @@
 // The CSV file that carries a batch's kits from one run to the next.
 import csv
+import ./batch { MissingColumn, Tray, looks_like_no_part }
+import ./carry { Mark, SavedKit, SavedPart }
+import ./kit { Degrees, KitNumber }
+import ./label { appearance }
 import ./roster { Entry }
 
 const columns: List<Text> = ["kit", "status", "tray", "serial", "rotation"]
 
-type Status = pass | fail
+table Status | mark: Mark {
+  pass       | :unmarked
+  fail       | :unmarked
+  built      | :built
+  withdrawn  | :withdrawn
+}
 
 pub fn text(entries: [Entry]) -> Text {
   var writer = csv.Writer.for_programs(',', line_ending: :lf)
@@ -28,4 +37,91 @@ fn rows_for(entry: Entry) -> List<List<Text>> {
   }
 
   rows
+}
+
+pub type Problem =
+  | blank_part
+  | unknown_tray(Text)
+  | unreadable_serial
+  | no_rotation
+  | repeated_serial(Text)
+  | second_part(KitNumber, Text)
+  | both_marks(KitNumber)
+
+pub data InvalidRow { line: Int, problem: Problem }
+
+pub InvalidRow is Shown {
+  fn text(self) -> LogLine {
+    match @problem {
+      :blank_part =>
+        "line {@line}: a row needs a tray and a serial, unless it's like 7,withdrawn,,,"
+      :unknown_tray(name) => "line {@line}: the design has no tray named {name}"
+      :unreadable_serial => "line {@line}: on a card, this serial would look like no part at all"
+      :no_rotation => "line {@line}: an element needs a rotation"
+      :repeated_serial(serial) => "line {@line}: the serial {serial} is listed twice"
+      :second_part(number, tray) =>
+        "line {@line}: kit {number} already has a part from the tray {tray}"
+      :both_marks(number) => "line {@line}: kit {number} is marked both built and withdrawn"
+    }
+  }
+}
+
+data Row { kit: KitNumber, status: Status, tray: Text, serial: Text, rotation: Degrees? }
+
+Row is csv.Csv
+
+// Returns the file's kits by rising number. `trays` are today's.
+pub fn parse(trays: [Tray], text: Str) -> List<SavedKit> {
+  var intake = Intake { kits: Map(), labels: Set() }, reader = csv.named_reader(text, ',')
+  for column in columns {
+    if not reader.names.any(name => name.trim() == column) { fail MissingColumn { column } }
+  }
+
+  while reader.next() {
+    row = reader.decode<Row>(csv.RecordOptions { trim_cells: true })
+    intake.add(row, trays) catch problem { fail InvalidRow { line: reader.line, problem } }
+  }
+
+  intake.kits.values().sorted_by(kit => kit.number)
+}
+
+// The kits so far, and the appearance of each serial that has been seen.
+type Intake { kits: Map<KitNumber, SavedKit>, labels: Set<Text> }
+
+fn Intake.add(edit self, row: Row, trays: [Tray]) {
+  edit kit = @kits.get_or_insert_by(row.kit, () => SavedKit {
+    number: row.kit,
+    mark: :unmarked,
+    parts: List.filled(trays.size, none),
+  })
+
+  kit.mark = combined(kit.mark, row.status.mark) else fail Problem.both_marks(row.kit)
+  if row.only_withdraws() { return }
+
+  if row.tray == "" or row.serial == "" { fail Problem.blank_part }
+  at = trays.find_where(tray => tray.slot.name == row.tray) else fail Problem.unknown_tray(row.tray)
+  if row.rotation is none and trays[at].slot.kind.can_rotate { fail Problem.no_rotation }
+  label = appearance(row.serial)
+  if looks_like_no_part(label) { fail Problem.unreadable_serial }
+  if @labels.has(label) { fail Problem.repeated_serial(row.serial) }
+  if kit.parts[at] is not none { fail Problem.second_part(row.kit, row.tray) }
+
+  kit.parts[at] = SavedPart { label, rotation: row.rotation else 0 }
+  @labels.add(label)
+}
+
+// Whether the row is like 7,withdrawn,,,
+fn Row.only_withdraws(self) -> Bool {
+  @status is :withdrawn and @tray == "" and @serial == "" and @rotation is none
+}
+
+// A mark on any of a kit's rows marks the kit. Returns none if the two contradict each other.
+fn combined(earlier: Mark, later: Mark) -> Mark? {
+  if earlier is :unmarked {
+    later
+  } else if later is :unmarked or later == earlier {
+    earlier
+  } else {
+    none
+  }
 }

@@ -29,3 +29,79 @@ test "a serial can't add a cell or a row" {
   plan = Plan.judge(batch, [kit_of([0])])
   expect text(roster.of_new(plan)) == header + "1,pass,lens,\"A,\"\"B\"\"\n2\",0\n"
 }
+
+fn parsed(text: Str) -> List<SavedKit> {
+  parse([tray_of("lens", :element, []), tray_of("ring", :spacer, [])], text)
+}
+
+test "a kit's rows may be in any order, and any of them may have its mark" {
+  rows = "9,pass,ring,R2,\n4,fail,ring,R1,\n12,withdrawn,,,\n4,built,lens,L1,90\n9,fail,lens,L2,0\n"
+  in_file = each(rows, rows.lines().reversed().join("\n"))
+  expect parsed(header + in_file) == [
+    SavedKit {
+      number: 4,
+      mark: :built,
+      parts: [SavedPart { label: "L1", rotation: 90 }, SavedPart { label: "R1" }],
+    },
+    SavedKit {
+      number: 9,
+      mark: :unmarked,
+      parts: [SavedPart { label: "L2" }, SavedPart { label: "R2" }],
+    },
+    SavedKit { number: 12, mark: :withdrawn, parts: [none, none] },
+  ]
+}
+
+test "columns, cells and serials are read as in the parts file" {
+  text = "\u{feff}serial, note ,rotation ,tray,status,\tkit\r\n L\u{200b}1 ,dusty, 90 , lens , built , 007 \r\n"
+  expect parsed(text) == parsed(header + "7,built,lens,L1,90")
+}
+
+test "the header needs every column, even if there are no rows" {
+  expect parsed(header) == []
+  expect parsed("") fails MissingColumn { column: "kit" }
+  for column in columns {
+    expect parsed(header.replace(column, "note")) fails MissingColumn { column }
+  }
+}
+
+// The rows are separated by spaces.
+fn problem_in(rows: Str) -> Text {
+  _ = parsed(header + rows.replace(" ", "\n")) catch e { return "{e}" }
+  "no problem"
+}
+
+test "a cell that makes no sense is refused by its column and line" {
+  (column, row) = each(
+    ("kit", "{each("0", "-1", "1.5", "", "one", "9223372036854775808")},pass,lens,L1,0"),
+    ("status", "1,{each("", "Built", "kept", "0")},lens,L1,0"),
+    ("rotation", "1,pass,{each("lens", "ring")},L1,{each("360", "-90", "0.5", "left")}"),
+  )
+
+  problem = problem_in("2,pass,ring,R2, {row}")
+  expect problem.starts_with(column) and problem.contains("line 3")
+}
+
+test "only a row like 7,withdrawn,,, may lack a tray or a serial" {
+  row = each("pass,,,", "built,,,", "withdrawn,,,0", "withdrawn,ring,,", "withdrawn,,R1,")
+  expect problem_in("7,{row}")
+    == "line 2: a row needs a tray and a serial, unless it's like 7,withdrawn,,,"
+}
+
+test problem_in {
+  "1,pass,Lens,L1,0"                               => "line 2: the design has no tray named Lens"
+  "1,withdrawn,lens,L1,"                           => "line 2: an element needs a rotation"
+  "1,pass,ring,\u{200b},"                          => "line 2: on a card, this serial would look like no part at all"
+  "1,withdrawn,ring,A, 2,pass,lens,A,0"            => "line 3: the serial A is listed twice"
+  "1,pass,ring,A, 01,pass,ring,B,"                 => "line 3: kit 1 already has a part from the tray ring"
+  "1,built,ring,A, 1,withdrawn,,,"                 => "line 3: kit 1 is marked both built and withdrawn"
+  "1,withdrawn,ring,A, 1,built,lens,B,0"           => "line 3: kit 1 is marked both built and withdrawn"
+  "1,withdrawn,,, 1,withdrawn,,, 1,pass,ring,A,90" => "no problem"
+}
+
+test "two serials that look the same are one serial" {
+  expect parsed(header + "1,built,ring,\u{e9},\n2,pass,ring,e\u{301},") fails InvalidRow {
+    line: 3,
+    problem: :repeated_serial(_),
+  }
+}
