@@ -37,6 +37,7 @@ pub type Carryover {
   pub readonly kits: List<CarriedKit>,
   pub readonly plan: Plan,
   pub readonly withdrawn: List<WithdrawnKit>,
+  pub readonly highest_number: Int,  // This is 0 if no kit was saved.
 }
 
 pub fn over(batch: Batch, saved: [SavedKit]) -> Carryover {
@@ -55,7 +56,8 @@ pub fn over(batch: Batch, saved: [SavedKit]) -> Carryover {
     had_parts: each.parts.any(part => part is not none),
   })
 
-  Carryover { plan: Plan.judge(batch, kits.map(each => each.kit)), kits, withdrawn }
+  highest_number = saved.map(each => Int(each.number)).max() else 0
+  Carryover { plan: Plan.judge(batch, kits.map(each => each.kit)), kits, withdrawn, highest_number }
 }
 
 // The batch that today's files would give with every carried part's row deleted.

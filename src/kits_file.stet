@@ -1,7 +1,7 @@
 // The CSV file that carries a batch's kits from one run to the next.
 import csv
 import ./batch { MissingColumn, Tray, looks_like_no_part }
-import ./carry { Mark, SavedKit, SavedPart }
+import ./carry { Carryover, Mark, SavedKit, SavedPart }
 import ./kit { Degrees, KitNumber }
 import ./label { appearance }
 import ./roster { Entry }
@@ -15,11 +15,20 @@ table Status | mark: Mark {
   withdrawn  | :withdrawn
 }
 
-pub fn text(entries: [Entry]) -> Text {
+pub fn text(entries: [Entry], carried: Carryover?) -> Text {
+  var kits = entries.map(entry => (entry.number, rows_for(entry)))
+  if carried is some(earlier) {
+    // The row is all that keeps a withdrawn kit's number from being used again.
+    for kit in earlier.withdrawn {
+      kits.push((kit.number, [["{kit.number}", Status.withdrawn.name, "", "", ""]]))
+    }
+  }
+
+  kits.sort_by(((number, _)) => number)
   var writer = csv.Writer.for_programs(',', line_ending: :lf)
   writer.write_row(columns)
-  for entry in entries {
-    for row in rows_for(entry) { writer.write_row(row) }
+  for (_, rows) in kits {
+    for row in rows { writer.write_row(row) }
   }
 
   writer.take_text()
@@ -27,7 +36,11 @@ pub fn text(entries: [Entry]) -> Text {
 
 // One row for each fitted part, in the order of the design's trays.
 fn rows_for(entry: Entry) -> List<List<Text>> {
-  status: Status = if entry.is_passing() { :pass } else { :fail }
+  status: Status = match entry.origin {
+    :built => :built
+    :new | :kept => if entry.is_passing() { :pass } else { :fail }
+  }
+
   var rows = List<List<Text>>()
   for at, tray in entry.plan.batch.trays {
     pick = entry.plan.kits[entry.at].picks[at] else continue

@@ -13,7 +13,7 @@ test "each fitted part has a row, and only an element has a rotation" {
 
   rotated = Kit { picks: [Pick { part: 1, rotation: 270 }, Pick { part: 0 }, Pick { part: 1 }] }
   plan = Plan.judge(batch, [kit_of([0, none, 0]), rotated])
-  expect text(roster.of_new(plan)) == header + """
+  expect text(roster.of_new(plan), none) == header + """
     1,pass,lens,lens2,270
     1,pass,shim,shim1,
     1,pass,ring,ring2,
@@ -27,7 +27,7 @@ test "a serial can't add a cell or a row" {
   var batch = batch_of([tray_of("lens", :element, [0.0])])
   batch.trays[0].parts[0].serial = "A,\"B\"\n2"
   plan = Plan.judge(batch, [kit_of([0])])
-  expect text(roster.of_new(plan)) == header + "1,pass,lens,\"A,\"\"B\"\"\n2\",0\n"
+  expect text(roster.of_new(plan), none) == header + "1,pass,lens,\"A,\"\"B\"\"\n2\",0\n"
 }
 
 fn parsed(text: Str) -> List<SavedKit> {

@@ -1,4 +1,4 @@
-// lensmatch DESIGN PARTS [--save FILE]
+// lensmatch DESIGN PARTS [--resume FILE] [--save FILE]
 //
 // Matches measured parts into kits, and prints a card for each kit and how many lenses pass
 // under the old matching and the new.
@@ -6,6 +6,7 @@ import cli
 import io
 import system
 import ./batch { Batch }
+import ./carry { Carryover }
 import ./design
 import ./kits_file
 import ./legacy
@@ -18,13 +19,22 @@ import ./roster
 // what `compare` claims is true of what's printed.
 claim before io.write_stdout(output) {
   any matching.compare(compared) returned comparison {
-    output == report.text(roster.of_new(comparison.rematched), comparison).bytes
-      and any batch.parse(_, _) returned parsed { identical(parsed, compared) }
+    any report.text(_, carried, reported) returned text {
+      output == text.bytes
+        and identical(reported, comparison)
+        and any batch.parse(_, _) returned parsed {
+          match carried {
+            some(earlier) =>
+              identical(earlier.plan.batch, parsed) and identical(earlier.free_parts(), compared)
+            none => identical(parsed, compared)
+          }
+        }
+    }
   }
 }
 
 // No serial is in two of the new matching's kits, or twice in one.
-claim before report.text(_, comparison) {
+claim before report.text(_, _, comparison) {
   uses_no_serial_twice(comparison.rematched.kits, comparison.rematched.batch.trays)
 }
 
@@ -32,12 +42,15 @@ claim never uses Stdout except [io.write_stdout, cli.read, cli.report]
 
 // Matches lens parts so that their errors cancel, and prints assembly cards.
 data Options {
-  design: cli.File,  // a JSON file of trays, sensitivities and tolerances
-  parts: cli.File,   // a CSV file with a row for each measured part
-  save: cli.File?,   // also write the kits to this CSV file
+  design: cli.File,   // a JSON file of trays, sensitivities and tolerances
+  parts: cli.File,    // a CSV file with a row for each measured part
+  resume: cli.File?,  // carry on from the kits in this CSV file
+  save: cli.File?,    // also write the kits to this CSV file
 }
 
-Options is cli.Cli { design as "DESIGN", parts as "PARTS", save as "--save FILE" }
+Options is cli.Cli {
+  design as "DESIGN", parts as "PARTS", resume as "--resume FILE", save as "--save FILE"
+}
 
 type Failure { exit_code: u8, message: Text }
 
@@ -63,6 +76,21 @@ fn read_batch(options: Options) -> Batch {
   batch.parse(lens_design, parts_text) catch e { fail bad_input("{options.parts}: {e}") }
 }
 
+fn too_large() -> Failure { bad_input("a kit's errors are too large to predict") }
+
+fn resume(file: cli.File, measured: Batch) -> Carryover {
+  from measured
+
+  text = read_text(file)
+  saved = kits_file.parse(measured.trays, text) catch e { fail bad_input("{file}: {e}") }
+  carry.over(measured, saved) catch e {
+    fail match e {
+      carry.NotWhole(kit) => bad_input("{file}: {kit}")
+      legacy.Overflow(_) => too_large()
+    }
+  }
+}
+
 fn already_exists(file: cli.File) -> Failure { bad_input("{file}: it already exists") }
 
 fn not_saved(error: io.Error) -> Failure {
@@ -85,14 +113,16 @@ fn run(options: Options) {
   claim if succeeds { io.write_stdout returned _ }
 
   measured = read_batch(options)
+  carried: Carryover? = if options.resume is some(file) { resume(file, measured) } else { none }
   if options.save is some(file) { check_name_is_free(file) }
-  comparison = matching.compare(measured) catch legacy.Overflow(_) {
-    fail bad_input("a kit's errors are too large to predict")
+  free = carried?.free_parts()
+  comparison = matching.compare(free else measured) catch legacy.Overflow(_) { fail too_large() }
+  entries = roster.of(carried, comparison.rematched) catch roster.OutOfNumbers(_) {
+    fail bad_input("the kit numbers are too high to number the new kits on from them")
   }
 
-  entries = roster.of_new(comparison.rematched)
-  if options.save is some(file) { save(file, kits_file.text(entries)) }
-  io.write_stdout(report.text(entries, comparison)) catch e {
+  if options.save is some(file) { save(file, kits_file.text(entries, carried)) }
+  io.write_stdout(report.text(entries, carried, comparison)) catch e {
     fail Failure { exit_code: 3, message: "the output is incomplete: {e}" }
   }
 }

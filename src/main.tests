@@ -336,3 +336,147 @@ test "of two runs that save under one new name, only one succeeds" with scenario
     check_concurrent("design parts --save kits.csv", "design other --save kits.csv")
   })
 }
+
+test "a built kit goes on though it fails, and a kept kit keeps its shim" with scenarios {
+  lens = design_of("front gap rear shim")
+    .replace("360", "90")
+    .replace(`"power": 1`, `"power": 1, "wedge": 1`)
+  parts = """
+    tray,serial,power,thickness,index,wedge,wedge_angle
+    front,F1,4,,,2,0
+    front,F2,0,,,3,90
+    gap,G1,,0,,,
+    gap,G2,,0.5,,,
+    gap,G3,,-3,,,
+    rear,R1,-1,,,2,90
+    rear,R2,0,,,3,0
+    shim,S1,,1,,,
+    shim,S2,,3,,,
+    """
+
+  scenarios.run(main, autostart: false, files: [("design", lens), ("parts", parts)], () => {
+    write_file("kits.csv", kits_file_of("""
+      9,pass,rear,R2,270 4,pass,front,F1,0 4,built,gap,G1, 9,pass,shim,S1,
+      9,pass,front,F2,0 4,pass,rear,R1,90 9,pass,gap,G2,
+      """))
+
+    expect run_command("design parts --resume kits.csv --save next.csv") == CommandResult {
+      stdout: """
+        Kit 9: PASS (kept)
+          front  F2  rotate 0°
+          gap    G2
+          rear   R2  rotate 270°
+          shim   S1
+          focus error   -0.500 µm  within ±1.000
+          lopsidedness   0.000 µm  within 1.000
+
+        Kit 4: FAIL (built)
+          front  F1           rotate 0°
+          gap    G1
+          rear   R1           rotate 90°
+          shim   (leave out)
+          focus error   3.000 µm  OUTSIDE ±1.000
+          lopsidedness  0.000 µm  within 1.000
+
+        Left over
+          gap   G3
+          shim  S2
+
+        Carried over:       1 of 2 lenses pass
+        Old sorted pairing: 0 of 0 lenses pass
+        New matching:       0 of 0 lenses pass
+
+        """,
+    }
+
+    expect read_file("next.csv") == kits_file_of("""
+      4,built,front,F1,0 4,built,gap,G1, 4,built,rear,R1,90
+      9,pass,front,F2,0 9,pass,gap,G2, 9,pass,rear,R2,270 9,pass,shim,S1,
+      """)
+  })
+}
+
+test "withdrawn kits free their parts, but not their numbers" with scenarios {
+  rows = "front,F1,0, front,F2,10, front,F3,100, gap,G1,,0 gap,G2,,5 gap,G3,,40 "
+    + "rear,R1,0.5, rear,R2,-60, rear,R3,-105,"
+  with_three_trays(rows, () => {
+    write_file("kits.csv", kits_file_of("""
+      2,pass,front,F2,0 2,pass,gap,G2, 2,pass,rear,R2,0
+      3,fail,front,F1,0 3,fail,gap,G1, 3,fail,rear,R1,0
+      10,withdrawn,front,F3,0 10,pass,gap,G3, 10,pass,rear,R3,0
+      12,withdrawn,,,
+      """))
+
+    expect run_command("design parts --resume kits.csv --save next.csv") == CommandResult {
+      stdout: """
+        Withdrawn kits: 2, 10
+
+        Kit 3: PASS (kept)
+          front  F1  rotate 0°
+          gap    G1
+          rear   R1  rotate 0°
+          focus error   0.500 µm  within ±1.000
+          lopsidedness  0.000 µm  within 1.000
+
+        Kit 13: PASS
+          front  F3  rotate 0°
+          gap    G2
+          rear   R3  rotate 0°
+          focus error   0.000 µm  within ±1.000
+          lopsidedness  0.000 µm  within 1.000
+
+        Kit 14: FAIL
+          front  F2  rotate 0°
+          gap    G3
+          rear   R2  rotate 0°
+          focus error   -10.000 µm  OUTSIDE ±1.000
+          lopsidedness    0.000 µm  within 1.000
+
+        Carried over:       1 of 1 lenses pass
+        Old sorted pairing: 0 of 2 lenses pass
+        New matching:       1 of 2 lenses pass
+
+        """,
+    }
+
+    expect read_file("next.csv") == kits_file_of("""
+      2,withdrawn,,, 3,pass,front,F1,0 3,pass,gap,G1, 3,pass,rear,R1,0 10,withdrawn,,,
+      12,withdrawn,,, 13,pass,front,F3,0 13,pass,gap,G2, 13,pass,rear,R3,0
+      14,fail,front,F2,0 14,fail,gap,G3, 14,fail,rear,R2,0
+      """)
+  })
+}
+
+test "a file of no kits carries over 0 of 0" with scenarios {
+  with_three_trays(day_1, () => {
+    write_file("kits.csv", kits_file_of(""))
+    expect run_command("design parts --resume kits.csv") == CommandResult {
+      stdout: day_1_report.replace("Old", "Carried over:       0 of 0 lenses pass\nOld"),
+    }
+  })
+}
+
+fn expect_resume_refused(rows: Str, message: Str) {
+  write_file("kits.csv", kits_file_of(rows))
+  expect run_command("design parts --resume kits.csv --save next.csv") == refusal(message)
+  expect read_file("next.csv") is none
+}
+
+test "a refused resume prints no cards and saves nothing" with scenarios {
+  with_three_trays("front,F1,2, front,F2,2, gap,G1,,1 rear,R2,-3,", () => {
+    expect run_command("design parts --resume kits.csv")
+      == refusal("kits.csv: no such file or folder")
+    expect_resume_refused(
+      "7,built,front,F1,0 7,built,gap,G1, 7,built,rear,R1,0",
+      "kits.csv: kit 7 is built, but the parts file doesn't list R1 in the tray rear",
+    )
+    expect_resume_refused(
+      kit_1.replace("pass", "built") + " 2,pass,front,F2,0 2,pass,gap,G1, 2,pass,rear,R2,0",
+      "kits.csv: line 6: the serial G1 is listed twice",
+    )
+    expect_resume_refused(
+      "{Int.max_value()},withdrawn,,,",
+      "the kit numbers are too high to number the new kits on from them",
+    )
+  })
+}

@@ -1,14 +1,16 @@
 // The text that the command prints.
 import unicode
 import ./batch { Tray, no_part }
+import ./carry { Carryover }
 import ./design { Tolerances }
 import ./kit { Pick, unused_parts }
 import ./legacy { Prediction }
 import ./matching { Comparison }
 import ./plan { Plan, is_centered, is_in_focus, meets_every_tolerance, passes }
-import ./roster { Entry }
+import ./roster { Entry, Origin }
 
-pub fn text(entries: [Entry], comparison: Comparison) -> Text {
+// `carried` is none unless the run is resumed.
+pub fn text(entries: [Entry], carried: Carryover?, comparison: Comparison) -> Text {
   // It ends with both counts, each under its own name.
   spec sorted = comparison.sorted
   spec rematched = comparison.rematched
@@ -21,20 +23,40 @@ pub fn text(entries: [Entry], comparison: Comparison) -> Text {
   claim before cards(shown) { identical(shown, entries) }
   claim before leftovers(shown) { identical(shown, comparison.rematched) }
 
-  cards(entries)
+  withdrawals(carried)
+    + cards(entries)
     + leftovers(comparison.rematched)
+    + carried_count(carried)
     + "Old sorted pairing: {yield_of(comparison.sorted)}\n"
     + "New matching:       {yield_of(comparison.rematched)}\n"
 }
 
 fn yield_of(plan: Plan) -> Text { "{plan.passing_count()} of {plan.kits.size} lenses pass" }
 
+fn carried_count(carried: Carryover?) -> Text {
+  earlier = carried else return ""
+  "Carried over:       {yield_of(earlier.plan)}\n"
+}
+
+// The withdrawn kits that still had parts, or nothing if there are none.
+fn withdrawals(carried: Carryover?) -> Text {
+  earlier = carried else return ""
+  numbers = earlier.withdrawn.filter(kit => kit.had_parts).map(kit => "{kit.number}")
+  if numbers.is_empty() { "" } else { "Withdrawn kits: {numbers.join(", ")}\n\n" }
+}
+
+table origin_note(origin: Origin) -> Str {
+  :new   => ""
+  :kept  => " (kept)"
+  :built => " (built)"
+}
+
 // One card for each kit. Those that pass come first, so that the bench can stop at the first FAIL.
 fn cards(entries: [Entry]) -> Text {
   var output = ""
   for entry in entries.sorted_by(entry => (not entry.is_passing(), entry.number)) {
     card = card_for(entry.plan, entry.at)
-    output.add("Kit {entry.number}: {card.verdict}\n")
+    output.add("Kit {entry.number}: {card.verdict}{origin_note(entry.origin)}\n")
     output.add(indented(card.parts, [:left, :left, :left]))
     output.add(indented(card.errors, [:left, :right, :left]))
     output.add("\n")

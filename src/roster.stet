@@ -1,17 +1,43 @@
 // The kits of a run under their numbers. The cards and the kits file are both written from this.
+import ./carry { Carryover }
 import ./kit { KitNumber }
 import ./plan { Plan, passes }
 
+pub type Origin = new | kept | built
+
 // The kit is at position `at` in the plan.
-pub data Entry { number: KitNumber, plan: read Plan, at: Size }
+pub data Entry { number: KitNumber, origin: Origin, plan: read Plan, at: Size }
 
 pub fn Entry.is_passing(self) -> Bool { passes(@plan.predictions[@at], @plan.batch.tolerances) }
 
-// The kits that pass get the lower numbers.
-pub fn of_new(plan: Plan) -> List<Entry> {
+pub data OutOfNumbers {}
+
+// `carried` is none unless the run is resumed.
+pub fn of(carried: Carryover?, matched: Plan) -> List<Entry> {
+  earlier = carried else return of_new(matched)
+  of_carried(earlier) + of_new(matched, earlier.highest_number)
+}
+
+fn of_carried(carried: Carryover) -> List<Entry> {
+  List.filled_by(carried.kits.size, at => Entry {
+    number: carried.kits[at].number,
+    origin: if carried.kits[at].is_built { :built } else { :kept },
+    plan: carried.plan,
+    at,
+  })
+}
+
+// The kits are numbered on from `highest`, and those that pass get the lower numbers.
+pub fn of_new(plan: Plan, highest: Int = 0) -> List<Entry> {
+  if highest.checked_add(plan.kits.size) is none { fail OutOfNumbers {} }
   order = List
     .filled_by(plan.kits.size, at => Size(at))
     .sorted_by(at => not passes(plan.predictions[at], plan.batch.tolerances))
 
-  List.filled_by(order.size, place => Entry { number: place + 1, plan, at: order[place] })
+  List.filled_by(order.size, place => Entry {
+    number: highest + place + 1,
+    origin: :new,
+    plan,
+    at: order[place],
+  })
 }
