@@ -3,6 +3,7 @@
 // Matches measured parts into kits, and prints a card for each kit and how many lenses pass
 // under the old matching and the new.
 import cli
+import file_changes { Snapshot }
 import io
 import system
 import ./batch { Batch }
@@ -78,11 +79,14 @@ fn read_batch(options: Options) -> Batch {
 
 fn too_large() -> Failure { bad_input("a kit's errors are too large to predict") }
 
-fn resume(file: cli.File, measured: Batch) -> Carryover {
+// The kits file, as this run read it.
+data Resumed { file: cli.File, text: Text }
+
+fn carry_over(resumed: Resumed, measured: Batch) -> Carryover {
   from measured
 
-  text = read_text(file)
-  saved = kits_file.parse(measured.trays, text) catch e { fail bad_input("{file}: {e}") }
+  file = resumed.file
+  saved = kits_file.parse(measured.trays, resumed.text) catch e { fail bad_input("{file}: {e}") }
   carry.over(measured, saved) catch e {
     fail match e {
       carry.NotWhole(kit) => bad_input("{file}: {kit}")
@@ -97,15 +101,38 @@ fn not_saved(error: io.Error) -> Failure {
   Failure { exit_code: 3, message: "the kits couldn't be saved: {error.unquoted()}" }
 }
 
-// The save checks this too, but a search can take minutes.
-fn check_name_is_free(file: cli.File) {
-  is_taken = io.exists(file.path()) catch e { fail not_saved(e) }
-  if is_taken { fail already_exists(file) }
+// Where the kits are saved, and the text that they replace, which is none for a new file.
+data Destination { file: cli.File, earlier: Text? }
+
+// Only the file that was resumed may be replaced. This is asked before the search, which is slow.
+fn destination_for(file: cli.File, resumed: Resumed?) -> Destination {
+  {
+    if not io.exists(file.path()) { return Destination { file, earlier: none } }
+    if resumed is some(source) and is_same_file(source.file, file) {
+      return Destination { file, earlier: source.text }
+    }
+  } catch e {
+    fail not_saved(e)
+  }
+
+  fail already_exists(file)
 }
 
-fn save(file: cli.File, text: Str) {
-  io.save_new(file.path(), text) catch e {
-    fail if e.reason is :exists { already_exists(file) } else { not_saved(e) }
+// The names are compared first, since another run may replace the file between two looks at it.
+fn is_same_file(first: cli.File, second: cli.File) -> Bool {
+  first.text() == second.text() or io.is_same_file(first.path(), second.path())
+}
+
+fn save(destination: Destination, text: Str) {
+  path = destination.file.path()
+  match destination.earlier {
+    // The bench may have marked a kit during the search, and that mark mustn't be lost.
+    some(earlier) => Snapshot { bytes: earlier.bytes }.replace_if_unchanged(path, text) catch e {
+      fail not_saved(e)
+    }
+    none => io.save_new(path, text) catch e {
+      fail if e.reason is :exists { already_exists(destination.file) } else { not_saved(e) }
+    }
   }
 }
 
@@ -113,15 +140,16 @@ fn run(options: Options) {
   claim if succeeds { io.write_stdout returned _ }
 
   measured = read_batch(options)
-  carried: Carryover? = if options.resume is some(file) { resume(file, measured) } else { none }
-  if options.save is some(file) { check_name_is_free(file) }
+  resumed = options.resume.map(file => Resumed { file, text: read_text(file) })
+  carried: Carryover? = if resumed is some(source) { carry_over(source, measured) } else { none }
+  destination = options.save.map(file => destination_for(file, resumed))
   free = carried?.free_parts()
   comparison = matching.compare(free else measured) catch legacy.Overflow(_) { fail too_large() }
   entries = roster.of(carried, comparison.rematched) catch roster.OutOfNumbers(_) {
     fail bad_input("the kit numbers are too high to number the new kits on from them")
   }
 
-  if options.save is some(file) { save(file, kits_file.text(entries, carried)) }
+  if destination is some(place) { save(place, kits_file.text(entries, carried)) }
   io.write_stdout(report.text(entries, carried, comparison)) catch e {
     fail Failure { exit_code: 3, message: "the output is incomplete: {e}" }
   }

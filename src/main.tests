@@ -1,7 +1,8 @@
 // These tests run the real main, and the real C code, on a simulated machine.
+import sim
 import server/scenarios {
-  CommandResult, check_concurrent, read_file, run_command, set_disk_fault, start_command,
-  write_file,
+  CommandResult, check_all_or_nothing, check_concurrent, read_file, run_command, set_disk_fault,
+  start_command, write_file,
 }
 
 const doublet = """
@@ -317,6 +318,10 @@ test "--save doesn't replace a file" with scenarios {
       expect run_command("design parts --save {name}") == refusal("{name}: it already exists")
       expect read_file(name) == contents
     }
+
+    write_file("copy.csv", read_file("kits.csv") else "")
+    expect run_command("design parts --resume copy.csv --save kits.csv")
+      == refusal("kits.csv: it already exists")
   })
 }
 
@@ -478,5 +483,125 @@ test "a refused resume prints no cards and saves nothing" with scenarios {
       "{Int.max_value()},withdrawn,,,",
       "the kit numbers are too high to number the new kits on from them",
     )
+  })
+}
+
+const in_place = "design parts --resume kits.csv --save kits.csv"
+
+const kit_1_kept = """
+  Kit 1: PASS (kept)
+    front  F1  rotate 0°
+    gap    G1
+    rear   R1  rotate 0°
+    focus error   0.000 µm  within ±1.000
+    lopsidedness  0.000 µm  within 1.000
+  """
+
+test "a batch goes on for three days in one file" with scenarios {
+  with_three_trays(day_1, () => {
+    expect run_command("design parts --save kits.csv").exit_code == 0
+
+    write_file("parts", parts_file(day_1.replace("front,F2,50, ", "")))
+    expect run_command("design parts --resume kits.csv --save {each("", "./")}kits.csv")
+      == CommandResult {
+        stdout: "Withdrawn kits: 2\n\n{kit_1_kept}\n\n" + """
+          Left over
+            gap   G2
+            rear  R2
+
+          Carried over:       1 of 1 lenses pass
+          Old sorted pairing: 0 of 0 lenses pass
+          New matching:       0 of 0 lenses pass
+
+          """,
+      }
+
+    write_file("parts", parts_file(day_1.replace("F2,50", "F3,-29.5")))
+    expect run_command("design parts --resume kits.csv") == CommandResult {
+      stdout: "{kit_1_kept}\n\n" + """
+        Kit 3: PASS
+          front  F3  rotate 0°
+          gap    G2
+          rear   R2  rotate 0°
+          focus error   -0.500 µm  within ±1.000
+          lopsidedness   0.000 µm  within 1.000
+
+        Carried over:       1 of 1 lenses pass
+        Old sorted pairing: 1 of 1 lenses pass
+        New matching:       1 of 1 lenses pass
+
+        """,
+    }
+
+    expect read_file("kits.csv") == kits_file_of("{kit_1} 2,withdrawn,,,")
+  })
+}
+
+test "a file that a spreadsheet wrote can be replaced" with scenarios {
+  with_three_trays(day_1, () => {
+    write_file("kits.csv", "\u{feff}" + kits_file_of(kit_1).replace("\n", "\r\n"))
+    expect run_command(in_place).exit_code == 0
+    expect read_file("kits.csv") == kits_file_of("{kit_1} {kit_2}")
+  })
+}
+
+test "a save that fails leaves the earlier file" with scenarios {
+  with_three_trays(day_1, () => {
+    write_file("kits.csv", kits_file_of(kit_1))
+    set_disk_fault(each(:full, :error))
+    finished = run_command(in_place)
+    expect finished.exit_code == 3 and finished.stdout == ""
+    expect read_file("kits.csv") == kits_file_of(kit_1)
+  })
+}
+
+// Every kit passes, so a second run saves what the first did.
+const twins = "front,F1,2, front,F2,50, gap,G1,,1 gap,G2,,20 rear,R1,-3, rear,R2,-70,"
+
+test "a crash leaves the earlier file or the new one" with scenarios {
+  with_three_trays(twins, () => {
+    write_file("kits.csv", kits_file_of(kit_1))
+    check_all_or_nothing(in_place)
+  })
+}
+
+test "two runs that save in place don't give one number to two kits" with scenarios {
+  with_three_trays(twins, () => {
+    write_file("kits.csv", kits_file_of(kit_1))
+    write_file("other", parts_file(twins.replace("F2", "F3")))
+    check_concurrent(in_place, in_place.replace("parts", "other"), busy: ["changed"])
+  })
+}
+
+// What becomes of a mark that the bench makes just before one of a run's file operations.
+fn fate_of_mark(operation: Int) -> Text {
+  write_file("kits.csv", kits_file_of("{kit_1} {kit_2}"))
+  marked = kits_file_of("{kit_1} {kit_2.replace("fail", "built")}")
+  (finished, mark) = sim.pause_at_file_operation(
+    operation,
+    1m,
+    () => run_command(in_place),
+    _ => write_file("kits.csv", marked),
+  )
+  if mark is none { return "run over" }
+  if read_file("kits.csv") != marked { return "lost" }
+  if finished.stdout.contains("Kit 2: FAIL (built)") { return "read" }
+  if finished.exit_code == 0 { return "made after the save" }
+
+  message = "lensmatch: the kits couldn't be saved: kits.csv: it has changed since it was read\n"
+  expect finished == CommandResult { exit_code: 3, stderr: message }
+  "noticed"
+}
+
+test "a mark that's made during a run is only lost in the instant before the rename"
+    with scenarios {
+  with_three_trays(day_1, () => {
+    var fates = List<Text>()
+    for operation in 1..=40 { fates.push(fate_of_mark(operation)) }
+
+    // replace_if_unchanged takes five quick operations to get from its last check to the rename.
+    expect fates.count(fate => fate == "lost") == 5
+    fates.dedup()
+    expect fates == ["read", "noticed", "lost", "made after the save", "run over"]
   })
 }
