@@ -103,9 +103,23 @@ def audit_failure(design, seats, leftovers):
                     assert not is_saved, f"{part['serial']} is left over, and would save a failing kit"
 
 
+def audit_errors(design, seats, card):
+    """Checks the card's last two rows, and returns whether its kit passes."""
+    errors = predict(seats)
+    patterns = {
+        "focus": r"  focus error +(\S+) µm  (\w+) ±(\S+)",
+        "lopsidedness": r"  lopsidedness +(\S+) µm  (\w+) (\S+)",
+    }
+    for (name, pattern), row, error in zip(patterns.items(), card.split("\n")[-2:], errors):
+        printed, finding, limit = re.fullmatch(pattern, row).groups()
+        assert abs(float(printed) - error) < 0.000501 and float(limit) == design["tolerances"][name], card
+        assert finding == ("within" if is_within(design, name, error) else "OUTSIDE"), card
+    return passes(design, *errors)
+
+
 def audit_card(design, parts, leftovers, number, card):
     """Returns the serials on the card, and whether it passes."""
-    title, *rows, focus_row, lopsidedness_row = card.split("\n")
+    title, *rows, _, _ = card.split("\n")
     seats = []
     for tray, row in zip(design["trays"], rows, strict=True):
         name, serial, rotation = re.fullmatch(r" +(\S+) +(.+?)(?: +rotate (\d+)°)?", row).groups()
@@ -116,16 +130,7 @@ def audit_card(design, parts, leftovers, number, card):
         assert int(rotation or 0) in range(0, 360, design["rotation_step"]), card
         seats.append((tray, parts[name][serial], int(rotation or 0)))
 
-    errors = predict(seats)
-    patterns = {
-        "focus": r"  focus error +(\S+) µm  (\w+) ±(\S+)",
-        "lopsidedness": r"  lopsidedness +(\S+) µm  (\w+) (\S+)",
-    }
-    for (name, pattern), row, error in zip(patterns.items(), [focus_row, lopsidedness_row], errors):
-        printed, finding, limit = re.fullmatch(pattern, row).groups()
-        assert abs(float(printed) - error) < 0.000501 and float(limit) == design["tolerances"][name], card
-        assert finding == ("within" if is_within(design, name, error) else "OUTSIDE"), card
-    is_passing = passes(design, *errors)
+    is_passing = audit_errors(design, seats, card)
     assert title == f"Kit {number}: {'PASS' if is_passing else 'FAIL'}", card
     audit_shims(design, seats, is_passing, card)
     if not is_passing:
@@ -133,14 +138,14 @@ def audit_card(design, parts, leftovers, number, card):
     return [part["serial"] for _, part, _ in seats], is_passing
 
 
-def run(design, rows, columns=COLUMNS):
+def run(design, rows, columns=COLUMNS, options=()):
     Path("design.json").write_text(json.dumps(design))
     with open("parts.csv", "w", newline="") as file:
         writer = csv.DictWriter(file, columns)
         writer.writeheader()
         writer.writerows(rows)
 
-    command = [os.environ["PROGRAM"], "design.json", "parts.csv"]
+    command = [os.environ["PROGRAM"], "design.json", "parts.csv", *options]
     return subprocess.run(command, capture_output=True, encoding="utf-8")
 
 

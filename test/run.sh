@@ -12,3 +12,9 @@ code=0
 "$PROGRAM" "$examples/triplet.json" missing 2> err || code=$?
 test "$code" = 2
 grep -q 'no such file or folder' err
+
+# A save that the system refuses prints no cards.
+code=0
+"$PROGRAM" "$examples/triplet.json" "$examples/triplet.csv" --save missing/kits.csv > out 2> err || code=$?
+test "$code" = 3
+test ! -s out

@@ -1,0 +1,209 @@
+#!/usr/bin/env python3
+"""Runs the built program, $PROGRAM, along chains of saves and resumes, while the bench marks kits,
+parts break, arrive and are remeasured, and the design changes.
+
+Each report and saved file is compared with a model of README.md's rules. The model gets the new kits
+from a plain run on the parts that it finds free. The harms are checked apart from the model.
+"""
+import csv
+import random
+import re
+import time
+from collections import Counter
+from pathlib import Path
+
+from audit import SMALL_SIZES, audit_errors, make_part, passes, predict, random_batch, run, shimmed_batch, triplet_batch
+
+HEADER = ["kit", "status", "tray", "serial", "rotation"]
+seen = Counter()
+
+
+def read_kits():
+    with open("kits.csv", newline="") as file:
+        header, *rows = csv.reader(file)
+    assert header == HEADER
+    return rows
+
+
+def write_kits(rng, rows):
+    order = rng.sample(range(5), 5)
+    with open("kits.csv", "w", newline="") as file:
+        csv.writer(file).writerows([row[at] for at in order] for row in [HEADER, *rng.sample(rows, len(rows))])
+
+
+def by_kit(rows):
+    kits = {}
+    for row in rows:
+        kits.setdefault(int(row[0]), []).append(row)
+    return dict(sorted(kits.items()))
+
+
+def read_card(card):
+    """Returns the card's number, its verdict, and the tray, serial and rotation of each fitted part."""
+    title, *rows, _, _ = card.split("\n")
+    number, verdict = re.fullmatch(r"Kit (\d+): (.*)", title).groups()
+    cells = [re.fullmatch(r" +(\S+) +(.+?)(?: +rotate (\d+)°)?", row).groups("") for row in rows]
+    return int(number), verdict, [list(row) for row in cells if row[1] != "(leave out)"]
+
+
+def read_report(text):
+    """Returns the cards, and the text before and after them."""
+    blocks = text.split("\n\n")
+    before = blocks.pop(0) + "\n\n" if text.startswith("Withdrawn") else ""
+    cards = [block for block in blocks if block.startswith("Kit ")]
+    return before, cards, "\n\n".join(blocks[len(cards) :])
+
+
+def seats_if_whole(design, parts, rows):
+    seats = []
+    for tray in design["trays"]:
+        row = next((row for row in rows if row[2] == tray["name"]), None)
+        if row:
+            allowed = range(0, 360, design["rotation_step"]) if tray["kind"] == "element" else [0]
+            if (row[2], row[3]) not in parts or int(row[4] or 0) not in allowed:
+                return None
+            seats.append((tray, parts[row[2], row[3]], int(row[4] or 0)))
+        elif tray["kind"] != "shim":
+            return None
+    return seats
+
+
+def check_resume(design, rows, saved):
+    """Resumes in place. Returns the report, or none if the run was rightly refused."""
+    parts = {(row["tray"], row["serial"]): row for row in rows}
+    kits, carried, broken = by_kit(saved), {}, []
+    for number, listed in kits.items():
+        marks = {row[1] for row in listed}
+        seats = seats_if_whole(design, parts, listed)
+        if "built" in marks and not seats:
+            broken.append(number)
+        elif "built" in marks or (seats and "withdrawn" not in marks and passes(design, *predict(seats))):
+            carried[number] = seats, "built" if "built" in marks else "kept"
+
+    earlier = Path("kits.csv").read_bytes()
+    finished = run(design, rows, options=["--resume", "kits.csv", "--save", "kits.csv"])
+    if broken:
+        assert (finished.returncode, finished.stdout) == (2, "") and f"kit {broken[0]} " in finished.stderr
+        assert Path("kits.csv").read_bytes() == earlier
+        seen["refused"] += 1
+        return None
+
+    assert (finished.returncode, finished.stderr) == (0, ""), finished.stderr
+    before, cards, after = read_report(finished.stdout)
+    withdrawn = [number for number in kits if number not in carried]
+    announced = [str(number) for number in withdrawn if any(row[3] for row in kits[number])]
+    assert before == (f"Withdrawn kits: {', '.join(announced)}\n\n" if announced else "")
+
+    taken = {part["serial"] for seats, _ in carried.values() for _, part, _ in seats}
+    _, alone, after_alone = read_report(run(design, [row for row in rows if row["serial"] not in taken]).stdout)
+    highest = max(kits, default=0)
+    new = {highest + at: card.replace(f"Kit {at}:", f"Kit {highest + at}:") for at, card in enumerate(alone, 1)}
+
+    to_save = [[str(number), "withdrawn", "", "", ""] for number in withdrawn]
+    order = []
+    for card in cards:
+        number, verdict, fitted = read_card(card)
+        if number in carried:
+            seats, origin = carried[number]
+            assert verdict == f"{'PASS' if audit_errors(design, seats, card) else 'FAIL'} ({origin})", card
+            assert [(tray, serial, int(rotation or 0)) for tray, serial, rotation in fitted] == [
+                (tray["name"], part["serial"], rotation) for tray, part, rotation in seats
+            ], card
+        else:
+            assert card == new[number], card
+        order.append((verdict.startswith("FAIL"), number))
+        to_save += [[str(number), "built" if "built" in verdict else verdict[:4].lower(), *row] for row in fitted]
+        seen[verdict] += 1
+
+    assert order == sorted(order) and sorted(number for _, number in order) == [*carried, *new]
+    passing = sum(number in carried and not is_failing for is_failing, number in order)
+    assert after == after_alone.replace("Old", f"Carried over:       {passing} of {len(carried)} lenses pass\nOld")
+    assert read_kits() == sorted(to_save, key=lambda row: int(row[0]))
+    return finished.stdout
+
+
+def check_harms(report, rows, built, meanings):
+    """`meanings` has the parts and rotations of every card that the chain has printed."""
+    _, cards, after = read_report(report)
+    printed = {number: fitted for number, _, fitted in map(read_card, cards)}
+    for number, fitted in printed.items():
+        assert meanings.setdefault(number, sorted(fitted)) == sorted(fitted), f"kit {number} means other parts"
+    assert built <= printed.keys(), "a built kit is gone"
+    serials = [serial for fitted in printed.values() for _, serial, _ in fitted]
+    serials += [serial for row in after.split("\n") if row.startswith(" ") for serial in row.replace(",", "").split()[1:]]
+    assert sorted(serials) == sorted(row["serial"] for row in rows), "a part is lost, or is in two places"
+
+
+def mark_kits(rng, saved):
+    """Marks some kits, each on one row. Returns the numbers of all that are built."""
+    for listed in by_kit(saved).values():
+        if listed[0][1] in ["pass", "fail"] and rng.random() < 0.3:
+            rng.choice(listed)[1] = rng.choice(["built", "built", "withdrawn"])
+    return {int(row[0]) for row in saved if row[1] == "built"}
+
+
+def next_day(rng, day, design, rows, spared):
+    """Returns the design and the parts after a day. The spared serials don't break or change trays."""
+    trays = {tray["name"]: tray for tray in design["trays"]}
+    changed = []
+    for row in rows:
+        event = rng.choice(["remeasured", "broken", "moved"]) if rng.random() < 0.1 else None
+        if event == "remeasured":
+            changed.append(make_part(rng, trays[row["tray"]], 0) | {"serial": row["serial"]})
+        elif not event or row["serial"] in spared:
+            changed.append(row)
+        elif event == "moved":
+            changed.append(make_part(rng, rng.choice(design["trays"]), 0) | {"serial": row["serial"]})
+    changed += [make_part(rng, tray, f"{day}.{at}") for tray in trays.values() for at in range(rng.randrange(4))]
+    rng.shuffle(changed)
+
+    changes = [
+        {"tolerances": {"focus": rng.choice([0.5, 2, 100]), "lopsidedness": rng.choice([0.5, 2, 100])}},
+        {"rotation_step": rng.choice([1, 15, 90])},
+        {"trays": rng.sample(design["trays"], len(trays))},
+    ]
+    return design | rng.choice(changes + [{}] * 3), changed
+
+
+def check_chain(rng, design, rows):
+    Path("kits.csv").unlink(missing_ok=True)
+    report = run(design, rows, options=["--save", "kits.csv"]).stdout
+    assert report == run(design, rows).stdout
+    meanings = {}
+    check_harms(report, rows, set(), meanings)
+    for day in range(5):
+        saved = read_kits()
+        built = mark_kits(rng, saved)
+        write_kits(rng, saved)
+        spared = {row[3] for row in saved if int(row[0]) in built and rng.random() < 0.9}
+        design, rows = next_day(rng, day, design, rows, spared)
+        report = check_resume(design, rows, saved)
+        if not report:
+            return
+        check_harms(report, rows, built, meanings)
+
+
+def check_large(rng):
+    design, rows = triplet_batch(rng, [100_000] * 6, 1_000, 1_000, 30)
+    trays = [(tray["name"], 90 if tray["kind"] == "element" else "") for tray in design["trays"]]
+    saved = [
+        [str(at + 1), "built" if at % 2 else "pass", tray, f"{tray}-{at}", str(rotation)]
+        for at in range(100_000)
+        for tray, rotation in trays
+    ]
+    write_kits(rng, saved)
+    started = time.monotonic()
+    finished = run(design, rows, options=["--resume", "kits.csv", "--save", "kits.csv"])
+    assert time.monotonic() - started < 60, "carrying over 100,000 kits should take seconds"
+    assert "Carried over:       100000 of 100000 lenses pass\n" in finished.stdout, finished.stderr
+    assert read_kits() == saved
+
+
+rng = random.Random(1)
+for _ in range(120):
+    check_chain(rng, *random_batch(rng, SMALL_SIZES))
+for _ in range(30):
+    check_chain(rng, *shimmed_batch(rng, rng.choice([2, 5, 10])))
+for outcome in ["PASS", "FAIL", "PASS (kept)", "PASS (built)", "FAIL (built)", "refused"]:
+    assert seen[outcome] >= 20, seen
+check_large(rng)
