@@ -1,8 +1,8 @@
 // Which of an earlier run's kits go on as they are, and which parts that leaves to be matched.
-import ./batch { Batch, Tray }
+import ./batch { Batch, Tray, has_unique_serials }
 import ./kit { Degrees, Kit, KitNumber, Pick, unused_parts }
 import ./label { appearance }
-import ./plan { Plan, passes }
+import ./plan { Plan, passes, serial_in, was_predicted }
 
 // What the bench wrote against a kit.
 pub type Mark = unmarked | built | withdrawn
@@ -39,14 +39,80 @@ pub type Carryover {
   pub readonly withdrawn: List<WithdrawnKit>,
   pub readonly highest_number: Int,  // This is 0 if no kit was saved.
 }
+  claim @plan.kits.size == @kits.size and every at, each in @kits { @plan.kits[at] == each.kit }
+
+// The kit has the saved kit's number, and just its parts, from the same trays and at the same
+// rotations.
+spec fn is_unchanged(carried: CarriedKit, saved: SavedKit, trays: [Tray]) -> Bool {
+  carried.number == saved.number
+    and carried.is_built == (saved.mark is :built)
+    and has_saved_parts(carried.kit, saved, trays)
+}
+
+spec fn has_saved_parts(kit: Kit, saved: SavedKit, trays: [Tray]) -> Bool {
+  kit.picks.size == trays.size and every at, tray in trays {
+    saved.parts.get(at) is some(entry) and is_saved_part(kit.picks[at], entry, tray)
+  }
+}
+
+spec fn is_saved_part(picked: Pick?, entry: SavedPart?, tray: Tray) -> Bool {
+  match (picked, entry) {
+    (some(pick), some(saved)) =>
+      has_label(tray, pick.part, saved.label) and pick.rotation == saved.rotation
+    (none, none) => true
+    else => false
+  }
+}
+
+spec fn has_label(tray: Tray, at: Int, label: Text) -> Bool {
+  0 <= at < tray.parts.size and appearance(tray.parts[at].serial) == label
+}
+
+spec fn keeps_every_built_kit(kits: [CarriedKit], saved: [SavedKit], trays: [Tray]) -> Bool {
+  every earlier in saved {
+    if earlier.mark is :built {
+      any kit in kits { is_unchanged(kit, earlier, trays) }
+    }
+  }
+}
+
+spec fn has_only_saved_kits(kits: [CarriedKit], saved: [SavedKit], trays: [Tray]) -> Bool {
+  every kit in kits {
+    any earlier in saved {
+      earlier.mark is not :withdrawn and is_unchanged(kit, earlier, trays)
+    }
+  }
+}
 
 pub fn over(batch: Batch, saved: [SavedKit]) -> Carryover {
   from batch
+  claim if succeeds { keeps_every_built_kit(result.kits, saved, batch.trays) }
+  claim if succeeds { has_only_saved_kits(result.kits, saved, batch.trays) }
+
+  // The verdicts come from today's measurements and tolerances.
+  claim if succeeds {
+    identical(result.plan.batch, batch) and was_predicted(result.plan)
+  }
+
+  // No number is forgotten, or can be given to a new kit.
+  claim if succeeds {
+    every earlier in saved {
+      earlier.number <= result.highest_number
+        and (result.kits.any(kit => kit.number == earlier.number)
+          != result.withdrawn.any(kit => kit.number == earlier.number))
+    }
+  }
 
   whole = whole_kits(batch, saved)
   today = Plan.judge(batch, whole.map(each => each.kit))
   var kits = List<CarriedKit>()
   for at, each in whole {
+    invariant every earlier in whole[..at] {
+      if earlier.is_built { kits.has(earlier) }
+    }
+
+    invariant every kit in kits { whole.has(kit) }
+
     if each.is_built or passes(today.predictions[at], batch.tolerances) { kits.push(each) }
   }
 
@@ -62,6 +128,10 @@ pub fn over(batch: Batch, saved: [SavedKit]) -> Carryover {
 
 // The batch that today's files would give with every carried part's row deleted.
 pub fn Carryover.free_parts(self) -> Batch {
+  claim if has_unique_serials(@plan.batch.trays) {
+    has_unique_serials(result.trays) and has_no_part_of(result, @plan)
+  }
+
   batch = @plan.batch
   trays = List.filled_by(batch.trays.size, at => {
     tray = batch.trays[at]
@@ -74,11 +144,28 @@ pub fn Carryover.free_parts(self) -> Batch {
   Batch { tolerances: batch.tolerances, rotation_step: batch.rotation_step, trays }
 }
 
+// No serial in the batch is in any of the plan's kits.
+pub spec fn has_no_part_of(batch: Batch, plan: Plan) -> Bool {
+  every tray in batch.trays {
+    every part in tray.parts {
+      every kit in plan.kits {
+        every at in 0..plan.batch.trays.size { serial_in(kit, plan.batch.trays, at) != part.serial }
+      }
+    }
+  }
+}
+
 // The kits that are whole, and that the bench hasn't withdrawn. A built kit has to be whole.
 fn whole_kits(batch: Batch, saved: [SavedKit]) -> List<CarriedKit> {
+  claim if succeeds { keeps_every_built_kit(result, saved, batch.trays) }
+  claim if succeeds { has_only_saved_kits(result, saved, batch.trays) }
+
   positions = batch.trays.map(tray => positions_by_label(tray))
   var kits = List<CarriedKit>()
-  for each in saved {
+  for at, each in saved {
+    invariant keeps_every_built_kit(kits, saved[..at], batch.trays)
+    invariant has_only_saved_kits(kits, saved, batch.trays)
+
     if each.mark is :withdrawn { continue }
     kit = find_parts(each, batch, positions) catch e {
       if each.mark is :built { fail e }
@@ -92,12 +179,20 @@ fn whole_kits(batch: Batch, saved: [SavedKit]) -> List<CarriedKit> {
 }
 
 fn positions_by_label(tray: Tray) -> Map<Text, Size> {
+  claim every label, at in result { has_label(tray, at, label) }
+
   var positions = Map<Text, Size>()
   for at, part in tray.parts { positions[appearance(part.serial)] = at }
   positions
 }
 
 fn find_parts(saved: SavedKit, batch: Batch, positions: [Map<Text, Size>]) -> Kit {
+  proved require positions.size == batch.trays.size and every at, tray in batch.trays {
+    every label, part in positions[at] { has_label(tray, part, label) }
+  }
+
+  claim if succeeds { has_saved_parts(result, saved, batch.trays) }
+
   var picks = List<Pick?>()
   for at, tray in batch.trays {
     pick = find_part(saved.parts[at], batch, at, positions[at]) catch flaw {

@@ -30,10 +30,24 @@ pub fn Kit.without_shims(self, trays: [Tray]) -> Kit? {
 
 // The positions of a tray's parts that none of the kits has, in order.
 pub fn unused_parts(kits: [Kit], tray: Size, part_count: Size) -> List<Size> {
+  claim every part in result { part < part_count and not is_taken(kits, tray, part) }
+  claim every later in 0..result.size {
+    every earlier in 0..later { result[earlier] < result[later] }
+  }
+
   var is_used = List.filled(part_count, false)
-  for kit in kits {
+  for number, kit in kits {
+    invariant is_used.size == part_count
+    invariant every part in 0..part_count { is_used[part] == is_taken(kits[..number], tray, part) }
+
     if kit.picks[tray] is some(pick) { is_used[pick.part] = true }
   }
 
   List.filled_by(part_count, part => Size(part)).filter(part => not is_used[part])
+}
+
+pub spec fn is_taken(kits: [Kit], tray: Int, part: Int) -> Bool {
+  any kit in kits {
+    kit.picks.get(tray) is some(some(pick)) and pick.part == part
+  }
 }

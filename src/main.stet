@@ -7,7 +7,7 @@ import file_changes { Snapshot }
 import io
 import system
 import ./batch { Batch }
-import ./carry { Carryover }
+import ./carry { Carryover, has_no_part_of }
 import ./design
 import ./kits_file
 import ./legacy
@@ -39,6 +39,21 @@ claim before report.text(_, _, comparison) {
   uses_no_serial_twice(comparison.rematched.kits, comparison.rematched.batch.trays)
 }
 
+// No part of a carried kit is among those that the new kits and the leftovers come from.
+claim before report.text(_, carried, comparison) {
+  if carried is some(earlier) { has_no_part_of(comparison.rematched.batch, earlier.plan) }
+}
+
+// The cards are those of the carried kits and the new matching.
+claim before report.text(entries, carried, comparison) {
+  any roster.of(earlier, matched) returned listed {
+    identical(listed, entries)
+      and identical(earlier, carried)
+      and identical(matched, comparison.rematched)
+  }
+}
+
+claim never uses files except [files.read, save]
 claim never uses Stdout except [io.write_stdout, cli.read, cli.report]
 
 // Matches lens parts so that their errors cancel, and prints assembly cards.
@@ -84,6 +99,15 @@ data Resumed { file: cli.File, text: Text }
 
 fn carry_over(resumed: Resumed, measured: Batch) -> Carryover {
   from measured
+  claim if succeeds {
+    any kits_file.parse(trays, text) returned saved {
+      identical(trays, measured.trays)
+        and text == resumed.text
+        and any carry.over(batch, given) returned carried {
+          identical(batch, measured) and given == saved and identical(carried, result)
+        }
+    }
+  }
 
   file = resumed.file
   saved = kits_file.parse(measured.trays, resumed.text) catch e { fail bad_input("{file}: {e}") }
@@ -124,6 +148,10 @@ fn is_same_file(first: cli.File, second: cli.File) -> Bool {
 }
 
 fn save(destination: Destination, text: Str) {
+  claim if succeeds {
+    io.save_new returned _ or Snapshot.replace_if_unchanged returned _
+  }
+
   path = destination.file.path()
   match destination.earlier {
     // The bench may have marked a kit during the search, and that mark mustn't be lost.
@@ -138,6 +166,31 @@ fn save(destination: Destination, text: Str) {
 
 fn run(options: Options) {
   claim if succeeds { io.write_stdout returned _ }
+
+  // With --resume, what's carried over comes from that file.
+  claim before report.text(_, carried, _) {
+    match options.resume {
+      some(file) => any carry_over(source, _) returned earlier {
+        read_text(file) returned source.text
+          and carried is some(shown)
+          and identical(shown, earlier)
+      }
+      none => carried is none
+    }
+  }
+
+  // With --save, no card is printed until the very kits on the cards have been saved.
+  claim before io.write_stdout(_) {
+    if options.save is not none { save returned _ }
+  }
+
+  claim before report.text(entries, carried, _) {
+    every save(_, text) returned _ {
+      any kits_file.text(listed, earlier) returned written {
+        written == text and identical(listed, entries) and identical(earlier, carried)
+      }
+    }
+  }
 
   measured = read_batch(options)
   resumed = options.resume.map(file => Resumed { file, text: read_text(file) })

@@ -63,7 +63,7 @@ pub spec fn uses_no_serial_twice(kits: [Kit], trays: [Tray]) -> Bool {
   }
 }
 
-spec fn serial_in(kit: Kit, trays: [Tray], at: Int) -> Text? {
+pub spec fn serial_in(kit: Kit, trays: [Tray], at: Int) -> Text? {
   pick = try (try kit.picks.get(at))
   (try (try trays.get(at)).parts.get(pick.part)).serial
 }

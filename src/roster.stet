@@ -14,6 +14,29 @@ pub data OutOfNumbers {}
 
 // `carried` is none unless the run is resumed.
 pub fn of(carried: Carryover?, matched: Plan) -> List<Entry> {
+  spec carried_count = carried?.kits.size else 0
+  spec highest = carried?.highest_number else 0
+  claim if succeeds { result.size == carried_count + matched.kits.size }
+
+  // Each carried kit is here under its own number.
+  claim if succeeds and carried is some(earlier) {
+    every at, kit in earlier.kits {
+      result[at].number == kit.number
+        and identical(result[at].plan, earlier.plan)
+        and result[at].at == at
+        and result[at].origin == if kit.is_built { Origin.built } else { Origin.kept }
+    }
+  }
+
+  // The rest are the new matching's, and count up from above every number that was saved.
+  claim if succeeds {
+    every place in 0..matched.kits.size {
+      result[carried_count + place].number == highest + place + 1
+        and result[carried_count + place].origin is :new
+        and identical(result[carried_count + place].plan, matched)
+    }
+  }
+
   earlier = carried else return of_new(matched)
   of_carried(earlier) + of_new(matched, earlier.highest_number)
 }
