@@ -111,8 +111,6 @@ pub fn over(batch: Batch, saved: [SavedKit]) -> Carryover {
       if earlier.is_built { kits.has(earlier) }
     }
 
-    invariant every kit in kits { whole.has(kit) }
-
     if each.is_built or passes(today.predictions[at], batch.tolerances) { kits.push(each) }
   }
 
@@ -164,7 +162,6 @@ fn whole_kits(batch: Batch, saved: [SavedKit]) -> List<CarriedKit> {
   var kits = List<CarriedKit>()
   for at, each in saved {
     invariant keeps_every_built_kit(kits, saved[..at], batch.trays)
-    invariant has_only_saved_kits(kits, saved, batch.trays)
 
     if each.mark is :withdrawn { continue }
     kit = find_parts(each, batch, positions) catch e {

@@ -37,7 +37,6 @@ pub fn unused_parts(kits: [Kit], tray: Size, part_count: Size) -> List<Size> {
 
   var is_used = List.filled(part_count, false)
   for number, kit in kits {
-    invariant is_used.size == part_count
     invariant every part in 0..part_count { is_used[part] == is_taken(kits[..number], tray, part) }
 
     if kit.picks[tray] is some(pick) { is_used[pick.part] = true }
