@@ -105,3 +105,26 @@ test "two serials that look the same are one serial" {
     problem: :repeated_serial(_),
   }
 }
+
+table Glyph       | text: Str {
+  letter          | "a"
+  space           | " "
+  comma           | ","
+  quote           | "\""
+  line_feed       | "\n"
+  carriage_return | "\r"
+  equals          | "="
+  no_break_space  | "\u{a0}"
+  byte_order_mark | "\u{feff}"
+}
+
+test "a saved kit is carried over, whatever is in its serial and its tray's name" (
+  glyphs: [Glyph; 3],
+) {
+  odd = glyphs.map(glyph => glyph.text).join("")
+  var batch = batch_of([tray_of("x{odd}x", :element, [0.0])])
+  batch.trays[0].parts[0].serial = each("{odd}1", "1{odd}").trim()
+  plan = Plan.judge(batch, [Kit { picks: [Pick { part: 0, rotation: 90 }] }])
+  saved = text(roster.of_new(plan), none)
+  expect carry.over(batch, parse(batch.trays, saved)).plan.kits == plan.kits
+}
