@@ -58,9 +58,6 @@ Rules 4, 7 and 8, and those below about the number of kits, shims and leftovers,
   that a card would show as nothing, or as "(leave out)", is refused.
 
 ## Saving and resuming
-- A built kit is carried over even if it fails, and the run is refused if it isn't whole. An unmarked
-  kit is carried over if it's whole and passes now. Every other kit is withdrawn.
-- New kits are numbered on from the file's highest number, and a withdrawn kit keeps a row for ever.
 - A kit number is at most 9,223,372,036,854,775,807. A file with a higher one is refused, and so is a run
   whose new kits would need one. 007 and 7 are the same kit.
 - A spacer or a shim may have a rotation of 0 or a blank. With any other, its kit isn't whole.
@@ -70,6 +67,8 @@ Rules 4, 7 and 8, and those below about the number of kits, shims and leftovers,
 - A carried part's serial is printed and saved as today's parts file spells it.
 - `--save` may replace the file that `--resume` read under any name, such as `./kits.csv` or a link.
 - If that file changes during the run, as when the bench marks a kit, it's left alone and the exit code
-  is 3.
+  is 3. A change in the instant before the new file takes its place can still be lost.
+- If the disk fails just after the new file has taken its place, the exit code is 3 though the file is
+  the new one. It can be resumed as usual.
 - The kits are saved before the cards are printed, so they stay saved if the output is then lost.
 - A saved file has only the five columns, and its lines end in LF.

@@ -24,7 +24,7 @@ New matching:       12 of 12 lenses pass
 ```
 
 A rotation is clockwise, from the barrel's mark to the mark on the part's rim. The exit code is 0
-even if some kits fail, 2 for bad input, and 3 if the output couldn't be written.
+even if some kits fail, 2 for bad input, and 3 if the output or the kits couldn't be written.
 
 **The C module in legacy/ is a stand-in,** because the factory's own wasn't supplied. Its
 formulas are ordinary first-order optics, and haven't been compared with a real lens. The search
@@ -54,6 +54,62 @@ A serial may have any characters, and letters that merely resemble each other ar
 with a Latin A and with a Cyrillic A are two parts, and one part that's listed both ways could go
 into two kits.
 
+## Carrying a batch on
+
+`--save` also writes the kits as CSV, with a row for each fitted part. It refuses a file that already
+exists, unless that's the one being resumed.
+
+    cp examples/triplet.csv parts.csv
+    out/lensmatch examples/triplet.json parts.csv --save kits.csv
+
+The bench marks a kit by putting `built` or `withdrawn` on any of its rows. Here kit 1 is built:
+
+```text
+kit,status,tray,serial,rotation
+1,built,front,F09,330
+1,pass,gap1,A08,
+1,pass,middle,M01,180
+1,pass,gap2,B14,
+1,pass,rear,R08,270
+2,pass,front,F07,270
+…
+```
+
+Say that F07 breaks. Delete its row from parts.csv, and carry on:
+
+    out/lensmatch examples/triplet.json parts.csv --resume kits.csv --save kits.csv
+
+```text
+Withdrawn kits: 2
+
+Kit 1: PASS (built)
+  front   F09          rotate 330°
+  …
+
+Kit 3: PASS (kept)
+  …
+
+Carried over:       11 of 11 lenses pass
+Old sorted pairing: 0 of 0 lenses pass
+New matching:       0 of 0 lenses pass
+```
+
+A kit is *whole* if it has a part from every required tray, the parts file lists each of its parts in
+that tray, and the design allows its rotations. So keep a built kit's parts in the parts file.
+- A built kit is carried over, even if it now fails. If it isn't whole, the run is refused.
+- An unmarked kit is carried over if it's whole and passes now.
+- Every other kit is withdrawn, which frees its parts. It's saved as one row, like `2,withdrawn,,,`.
+  Don't delete that row, since it keeps the number from being used again.
+
+A carried kit keeps its number, parts and rotations, and is predicted again from today's files. The
+other parts are matched as if they were the whole parts file, and the last two counts cover only those.
+New kits are numbered on from the file's highest number. A run without `--save` records nothing, so the
+next run may give its new kits' numbers to other parts: only build from cards that were saved.
+
+Columns, cells and serials are read as in the parts file. A refusal exits with 2, prints no cards and
+saves nothing. If the save fails, or the file that it would replace has changed during the run, the exit
+code is 3 and no cards are printed. Carrying over 100,000 kits takes about 2 s.
+
 ## How it works
 
 The C module predicts each lens. Focus error is the sum of sensitivity × measurement for power,
@@ -79,8 +135,8 @@ of them fail. The last step's time can grow with the failing kits times the left
 
 **Proved,** whatever the search and the C code return:
 - Apart from help, the command prints nothing to standard output but its report on the batch that it
-  read. Any cards and leftovers in it are the new matching's, and it ends with both counts, each under
-  its own name.
+  read. Any cards in it are the carried kits' or the new matching's, any leftovers are the new
+  matching's, and it ends with both counts, each under its own name.
 - The new matching never has fewer passing lenses than the old pairing. Both are counted from the C
   module's predictions for their own kits, and the old kits are the ones that the C module chose.
 - In a batch with shims, the new matching is the one that was found without shims, which has none, or it
@@ -97,12 +153,20 @@ of them fail. The last step's time can grow with the failing kits times the left
   row's part is in the tray that it names, with every value that it gave, and there are as many parts
   as rows. No two parts have the same serial. The proof takes the decoders' answers on trust, and stops
   at what's handed to C.
+- In a resumed run that isn't refused, each kit that was read as built is carried over, and none that was
+  read as withdrawn. A carried kit has the number, serials, trays and rotations that were read, and is
+  predicted from today's files. Reading and writing the kits file's rows are only tested.
+- No part of a carried kit is among those that the new kits and the leftovers come from.
+- Each kit that was read is either carried over or withdrawn. New kits all get different numbers, above
+  any that was read.
+- With `--save`, no card is printed until the save has succeeded, and the file's text is made from the same
+  list of kits as the cards.
 
 **Checked on every run,** by a check that's proved to refuse exactly the kits that break these rules,
 and can't be skipped. A breach would stop the program before it printed a card.
 - Each kit has exactly one part from every required tray.
-- No two kits take the same part from a tray. It's proved to follow that the new matching uses no
-  serial twice, in one kit or in two.
+- No two carried kits, and no two new ones, take the same part from a tray. It's proved to follow that
+  the new matching uses no serial twice, in one kit or in two.
 - Only elements are rotated, and only by whole steps.
 
 A second check that can't be skipped sees that the new matching has as many kits as the old.
@@ -116,6 +180,10 @@ A second check that can't be skipped sees that the new matching has as many kits
 - That no card has needless shims, and no leftover part would save a failing kit (see NOTES.md).
 - That moving a tray of shims changes only where its rows are printed, and how few shims are used.
 - The cards' order and layout, the limits printed on them, and the list of leftover parts.
+- Which unmarked kits are carried over, that all the other parts are matched, and the lines about
+  withdrawn and carried kits.
+- That a number keeps its meaning from one run to the next, which relies on the kits file's rows.
+- Which files `--save` refuses, and that a crash, a failing disk or a second run can't leave part of one.
 
 test/audit.py works out every card and both counts again from the input files. It tries the example's
 trays with up to 20,000 kits, some 400 made-up designs with any kinds, order, sensitivities and sorting
@@ -124,3 +192,7 @@ needed blank or a repeated serial to be refused.
 
 test/shims.py runs some 300 batches again with the shims' rows deleted, and with their trays moved,
 and compares the reports. Four of them have 1,000 parts in each tray.
+
+test/resume.py takes 150 batches through up to five resumes each, with kits marked, parts broken, added
+and remeasured, and the design changed. It compares every report and saved file with a model, checks that
+no number changes its meaning and no part is in two places, and carries over 100,000 kits.
