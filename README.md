@@ -156,7 +156,8 @@ of them fail. The last step's time can grow with the failing kits times the left
 - In a resumed run that isn't refused, each kit that was read as built is carried over, and none that was
   read as withdrawn. A carried kit has the number, serials, trays and rotations that were read, and is
   predicted from today's files. Reading and writing the kits file's rows are only tested.
-- No part of a carried kit is among those that the new kits and the leftovers come from.
+- No part of a carried kit is among those that the new kits and the leftovers come from. Those
+  have today's measurements and design too.
 - Each kit that was read is either carried over or withdrawn. New kits all get different numbers, above
   any that was read.
 - With `--save`, no card is printed until the save has succeeded, and the file's text is made from the same

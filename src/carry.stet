@@ -130,6 +130,15 @@ pub fn Carryover.free_parts(self) -> Batch {
     has_unique_serials(result.trays) and has_no_part_of(result, @plan)
   }
 
+  // The new kits are judged by the same design and the same measurements.
+  spec today = @plan.batch
+  claim result.tolerances == today.tolerances and result.rotation_step == today.rotation_step
+  claim result.trays.size == today.trays.size and every at, tray in result.trays {
+    identical(tray.slot, today.trays[at].slot) and every part in tray.parts {
+      any listed in today.trays[at].parts { identical(listed, part) }
+    }
+  }
+
   batch = @plan.batch
   trays = List.filled_by(batch.trays.size, at => {
     tray = batch.trays[at]
