@@ -1,9 +1,9 @@
 # Notes
 
 ## Open questions
-- **What should a resume do about a built kit whose part has broken?** The ticket refuses the run, so the
-  bench has to change each `built` on that kit to `withdrawn`. That frees its other parts, though they may
-  still be in the barrel, unless their rows are deleted from the parts file.
+- **Should `--skip-turns` reach kits that were already saved?** Its ticket says every passing kit, but a
+  carried kit would then break rule 9 or 10, so it keeps its rotations. An unmarked one may be on the bench
+  with its earlier card. To lose its turns it has to be withdrawn, and its parts matched again.
 
 ## Rules that must always hold
 1. Each kit has exactly one part from every required tray.
@@ -20,6 +20,8 @@
 9. A built kit never changes, and none of its parts goes into another kit or is listed as left over.
 10. Along a chain of saves and resumes, a kit number never comes to mean other parts or rotations.
 11. A carried kit says PASS only if today's measurements meet today's tolerances.
+12. Skipping turns never costs a passing lens.
+13. A card's errors and verdict are those of the rotations printed on it.
 
 In a resumed run, the parts in no carried kit are matched exactly as if they were the whole parts file.
 Rules 4, 7 and 8, and those below about the number of kits, shims and leftovers, cover only those parts.
@@ -37,7 +39,8 @@ Rules 4, 7 and 8, and those below about the number of kits, shims and leftovers,
 - In the list of unused parts, a serial that has a comma or a quote is quoted as in CSV.
 - The search aims first at the number of passing lenses, then at few shims, and then at small errors.
   So it may put the worst parts together in one failing kit.
-- A failing kit has no shims, and a passing kit has no one or two shims that it would pass without.
+- A failing kit has no shims, and a passing kit has no one or two shims that it would pass without, at
+  the rotations that the search chose. `--skip-turns` takes out no shim, even one that's needless at 0°.
 - No leftover part would make a failing kit pass, at any rotation. This rule and the one above may miss
   a kit whose error would be within 0.001 nm of rounding up to a failure.
 - Rules 7 and 8 and saving shims come before speed, so a run with shims may be several times slower.
@@ -56,6 +59,11 @@ Rules 4, 7 and 8, and those below about the number of kits, shims and leftovers,
 - Serials that differ only in invisible characters, in the kind or number of spaces between words or
   around them, or in how an accent is encoded are the same serial, so a file can't list both. A serial
   that a card would show as nothing, or as "(leave out)", is refused.
+
+## Skipping turns
+- With `--skip-turns`, a new kit that passes, and would also pass with every element at 0°, gets 0° for
+  each of them. Every other kit keeps all of its rotations, and no kit's parts, number or verdict change.
+- A kit whose errors at 0° are too large to predict would fail unturned, and doesn't refuse the run.
 
 ## Saving and resuming
 - A kit number is at most 9,223,372,036,854,775,807. A file with a higher one is refused, and so is a run

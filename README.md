@@ -101,6 +101,10 @@ that tray, and the design allows its rotations. So keep a built kit's parts in t
 - Every other kit is withdrawn, which frees its parts. It's saved as one row, like `2,withdrawn,,,`.
   Don't delete that row, since it keeps the number from being used again.
 
+If a built kit's part breaks, withdraw the kit, by changing each `built` on its rows to `withdrawn`.
+Then delete from the parts file the rows of any parts that can't be recovered from it, or they'll be
+matched into new kits.
+
 A carried kit keeps its number, parts and rotations, and is predicted again from today's files. The
 other parts are matched as if they were the whole parts file, and the last two counts cover only those.
 New kits are numbered on from the file's highest number. A run without `--save` records nothing, so the
