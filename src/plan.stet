@@ -149,6 +149,8 @@ pub spec fn meets_every_tolerance(prediction: Prediction, tolerances: Tolerances
     and prediction.lopsidedness <= tolerances.lopsidedness
 }
 
+pub fn Plan.kit_passes(self, at: Size) -> Bool { passes(@predictions[at], @batch.tolerances) }
+
 pub fn Plan.passing_count(self) -> Size {
   claim result == @predictions.count(each => meets_every_tolerance(each, @batch.tolerances))
 
