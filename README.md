@@ -54,6 +54,22 @@ A serial may have any characters, and letters that merely resemble each other ar
 with a Latin A and with a Cyrillic A are two parts, and one part that's listed both ways could go
 into two kits.
 
+## Skipping turns
+
+    out/lensmatch examples/triplet.json examples/triplet.csv --skip-turns
+
+With `--skip-turns`, a passing kit that would also pass with all of its elements at 0° gets `rotate 0°`
+for each of them, and its card shows the errors predicted for it unturned. In the example that's 7 of
+the 12 kits, and 14 turns are left of 34. **An unturned lens is usually nearer its limit for
+lopsidedness:** kit 1 goes from 0.065 µm to 2.302 µm, where 3.000 is allowed.
+
+A kit that would fail unturned keeps all of its rotations, and so does a failing kit. The parts and
+shims, the kits' numbers and order, the leftovers and the counts are the same as without the option.
+`--save` writes the rotations that the cards show.
+
+Only new kits lose their turns. One that `--resume` carries over keeps its saved rotations, whether or
+not it's built, so give the option on the run that first saves a kit.
+
 ## Carrying a batch on
 
 `--save` also writes the kits as CSV, with a row for each fitted part. It refuses a file that already

@@ -1,4 +1,4 @@
-// lensmatch DESIGN PARTS [--resume FILE] [--save FILE]
+// lensmatch DESIGN PARTS [--resume FILE] [--save FILE] [--skip-turns]
 //
 // Matches measured parts into kits, and prints a card for each kit and how many lenses pass
 // under the old matching and the new.
@@ -19,7 +19,7 @@ import ./roster
 // The only output, apart from --help, is the report on a comparison of the batch that was read. So
 // what `compare` claims is true of what's printed.
 claim before io.write_stdout(output) {
-  any matching.compare(compared) returned comparison {
+  any matching.compare(compared, _) returned comparison {
     any report.text(_, carried, reported) returned text {
       output == text.bytes
         and identical(reported, comparison)
@@ -62,6 +62,7 @@ data Options {
   parts: cli.File,    // a CSV file with a row for each measured part
   resume: cli.File?,  // carry on from the kits in this CSV file
   save: cli.File?,    // also write the kits to this CSV file
+  skip_turns: Bool,   // don't rotate a new kit's elements if it also passes unturned
 }
 
 Options is cli.Cli {
@@ -197,7 +198,12 @@ fn run(options: Options) {
   carried: Carryover? = if resumed is some(source) { carry_over(source, measured) } else { none }
   destination = options.save.map(file => destination_for(file, resumed))
   free = carried?.free_parts()
-  comparison = matching.compare(free else measured) catch legacy.Overflow(_) { fail too_large() }
+
+  // Only new kits can lose their turns, since a saved number has to keep its meaning.
+  comparison = matching.compare(free else measured, options.skip_turns) catch legacy.Overflow(_) {
+    fail too_large()
+  }
+
   entries = roster.of(carried, comparison.rematched) catch roster.OutOfNumbers(_) {
     fail bad_input("the kit numbers are too high to number the new kits on from them")
   }

@@ -605,3 +605,189 @@ test "a mark that's made during a run is only lost in the instant before the ren
     expect fates == ["read", "noticed", "lost", "made after the save", "run over"]
   })
 }
+
+// Elements turn by `step`, and all but shims are sensitive to wedge. A shim adds to the focus
+// error.
+fn with_wedges(names: Str, step: Int, rows: Str, scene: fn()) {
+  lens = design_of(names)
+    .replace("360", "{step}")
+    .replace(`"power": 1`, `"power": 1, "wedge": 1`)
+    .replace(`"thickness": 1`, `"thickness": 1, "wedge": 1`)
+    .replace(`"thickness": -1`, `"thickness": 1`)
+  parts = "tray,serial,power,thickness,index,wedge,wedge_angle\n" + rows.replace(" ", "\n")
+  scenarios.run(main, autostart: false, files: [("design", lens), ("parts", parts)], scene)
+}
+
+const skipping = "design parts --skip-turns"
+
+test "--skip-turns leaves a lens unturned if it passes so" with scenarios {
+  with_wedges("front rear", 90, "front,F1,2,,,0.3,0 rear,R1,-1.5,,,0.4,90", () => {
+    expect run_command(skipping) == CommandResult {
+      stdout: """
+        Kit 1: PASS
+          front  F1  rotate 0°
+          rear   R1  rotate 0°
+          focus error   0.500 µm  within ±1.000
+          lopsidedness  0.500 µm  within 1.000
+
+        Old sorted pairing: 1 of 1 lenses pass
+        New matching:       1 of 1 lenses pass
+
+        """,
+    }
+  })
+}
+
+test "--skip-turns changes only the kit that's on its tolerance unturned" with scenarios {
+  rows = "front,F1,10,,,0.6,0 front,F2,20,,,0.601,0 front,F3,90,,,0.3,0 "
+    + "gap,G1,,-10,,0.8,90 gap,G2,,-20,,0.4,0 gap,G3,,-30,,0.1,0"
+  skipped = """
+    Kit 1: PASS
+      front  F2  rotate 180°
+      gap    G2
+      focus error   0.000 µm  within ±1.000
+      lopsidedness  0.201 µm  within 1.000
+
+    Kit 2: PASS
+      front  F1  rotate 0°
+      gap    G1
+      focus error   0.000 µm  within ±1.000
+      lopsidedness  1.000 µm  within 1.000
+
+    Kit 3: FAIL
+      front  F3  rotate 180°
+      gap    G3
+      focus error   60.000 µm  OUTSIDE ±1.000
+      lopsidedness   0.200 µm  within 1.000
+
+    Old sorted pairing: 0 of 3 lenses pass
+    New matching:       2 of 3 lenses pass
+
+    """
+
+  with_wedges("front gap", 90, rows, () => {
+    expect run_command(skipping) == CommandResult { stdout: skipped }
+    expect run_command("design parts") == CommandResult {
+      stdout: skipped.replace("F1  rotate 0°", "F1  rotate 270°").replace("1.000 µm", "0.200 µm"),
+    }
+  })
+}
+
+test "an unturned kit keeps its shim" with scenarios {
+  rows = "front,F1,-5,,,0.3,0 gap,G1,,0,,0.2,0 shim,S1,,5,,, shim,S2,,30,,,"
+  with_wedges("front gap shim", 90, rows, () => {
+    expect run_command(skipping) == CommandResult {
+      stdout: """
+        Kit 1: PASS
+          front  F1  rotate 0°
+          gap    G1
+          shim   S1
+          focus error   0.000 µm  within ±1.000
+          lopsidedness  0.500 µm  within 1.000
+
+        Left over
+          shim  S2
+
+        Old sorted pairing: 0 of 1 lenses pass
+        New matching:       1 of 1 lenses pass
+
+        """,
+    }
+  })
+}
+
+test "--skip-turns keeps every turn of a kit that needs one" with scenarios {
+  rows = "front,F1,0,,,1,0 gap,G1,,0,,1.2,0 rear,R1,0,,,0.2,0"
+  with_wedges("front gap rear", 180, rows, () => {
+    expect run_command(skipping) == CommandResult {
+      stdout: """
+        Kit 1: PASS
+          front  F1  rotate 180°
+          gap    G1
+          rear   R1  rotate 180°
+          focus error   0.000 µm  within ±1.000
+          lopsidedness  0.000 µm  within 1.000
+
+        Old sorted pairing: 0 of 1 lenses pass
+        New matching:       1 of 1 lenses pass
+
+        """,
+    }
+  })
+}
+
+const two_wedged_kits =
+  "front,F1,10,,,0.3,0 front,F2,20,,,0.9,0 gap,G1,,-10,,0.4,0 gap,G2,,-20,,0.7,0"
+
+const first_unturned = """
+  Kit 1: PASS
+    front  F1  rotate 0°
+    gap    G1
+    focus error   0.000 µm  within ±1.000
+    lopsidedness  0.700 µm  within 1.000
+
+  Kit 2: PASS
+    front  F2  rotate 180°
+    gap    G2
+    focus error   0.000 µm  within ±1.000
+    lopsidedness  0.200 µm  within 1.000
+  """
+
+const both_kept = """
+  Carried over:       2 of 2 lenses pass
+  Old sorted pairing: 0 of 0 lenses pass
+  New matching:       0 of 0 lenses pass
+
+  """
+
+test "--save writes the rotations that the cards show" with scenarios {
+  with_wedges("front gap", 90, two_wedged_kits, () => {
+    expect run_command("{skipping} --save kits.csv") == CommandResult {
+      stdout: "{first_unturned}\n\nOld sorted pairing: 0 of 2 lenses pass\n"
+        + "New matching:       2 of 2 lenses pass\n",
+    }
+
+    expect read_file("kits.csv")
+      == kits_file_of("1,pass,front,F1,0 1,pass,gap,G1, 2,pass,front,F2,180 2,pass,gap,G2,")
+    expect run_command("design parts --resume kits.csv")
+      == CommandResult { stdout: "{first_unturned.replace("PASS", "PASS (kept)")}\n\n{both_kept}" }
+  })
+}
+
+test "a carried kit keeps turns that it doesn't need, while a new one loses them" with scenarios {
+  rows = "front,F1,10,,,0.3,0 front,F2,20,,,0.3,0 gap,G1,,-10,,0.4,0 gap,G2,,-20,,0.4,0"
+  with_wedges("front gap", 90, rows, () => {
+    (status, origin) = each(("pass", "kept"), ("built", "built"))
+    earlier = "1,{status},front,F1,180 1,{status},gap,G1,"
+    write_file("kits.csv", kits_file_of(earlier))
+    expect run_command("{in_place} --skip-turns") == CommandResult {
+      stdout: """
+        Kit 1: PASS ({origin})
+          front  F1  rotate 180°
+          gap    G1
+          focus error   0.000 µm  within ±1.000
+          lopsidedness  0.100 µm  within 1.000
+
+        Kit 2: PASS
+          front  F2  rotate 0°
+          gap    G2
+          focus error   0.000 µm  within ±1.000
+          lopsidedness  0.700 µm  within 1.000
+
+        Carried over:       1 of 1 lenses pass
+        Old sorted pairing: 1 of 1 lenses pass
+        New matching:       1 of 1 lenses pass
+
+        """,
+    }
+
+    expect read_file("kits.csv") == kits_file_of("{earlier} 2,pass,front,F2,0 2,pass,gap,G2,")
+  })
+}
+
+test "--skip-turns is in the help, and takes no value" with scenarios {
+  with_three_trays(day_1, () => {
+    expect run_command("--help").stdout.contains("--skip-turns   don't rotate")
+    expect run_command("{skipping}=yes").exit_code == 2
+  })
+}

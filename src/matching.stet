@@ -9,6 +9,7 @@ import ./kit { Kit }
 import ./legacy { Legacy }
 import ./plan { Plan, was_predicted }
 import ./search
+import ./turns
 
 pub type Comparison { pub readonly sorted: Plan, pub readonly rematched: Plan }
   // The new matching never yields fewer passing lenses.
@@ -25,7 +26,7 @@ const max_rounds = 40
 const trial_rounds = 10
 const follow_up_rounds = 20
 
-pub fn compare(batch: Batch) -> Comparison {
+pub fn compare(batch: Batch, skips_turns: Bool = false) -> Comparison {
   claim if succeeds {
     identical(result.sorted.batch, batch) and identical(result.rematched.batch, batch)
   }
@@ -40,7 +41,8 @@ pub fn compare(batch: Batch) -> Comparison {
   claim if succeeds and batch.has_shims() { gains_from_any_shims(result.rematched) }
 
   sorted = Plan.judge(batch, Legacy.pair_sorted(batch.trays))
-  Comparison { rematched: rematch(batch, sorted), sorted }
+  found = rematch(batch, sorted)
+  Comparison { rematched: if skips_turns { turns.skip(found) } else { found }, sorted }
 }
 
 // The plan is the one that was found without shims, or passes more lenses than it. If there was no

@@ -5,7 +5,7 @@ import ./legacy { Legacy, Overflow }
 import ./plan { Plan, passes }
 
 // Panics if a kit's verdict changes, since only a bug in the old module could cause that.
-pub fn skip(plan: Plan) -> Plan {
+pub fn skip(take plan: Plan) -> Plan {
   unturned = plan.kits.map(kit => without_turns(kit))
   passes_unturned = verdicts(plan.batch, unturned)
   kits = List.filled_by(plan.kits.size, at => {
