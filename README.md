@@ -214,6 +214,10 @@ needed blank or a repeated serial to be refused.
 test/shims.py runs some 300 batches again with the shims' rows deleted, and with their trays moved,
 and compares the reports. Four of them have 1,000 parts in each tray.
 
-test/resume.py takes 150 batches through up to five resumes each, with kits marked, parts broken, added
+test/resume.py takes 200 batches through up to five resumes each, with kits marked, parts broken, added
 and remeasured, and the design changed. It compares every report and saved file with a model, checks that
-no number changes its meaning and no part is in two places, and carries over 100,000 kits.
+no number changes its meaning and no part is in two places, and carries over 100,000 kits. In 50 of the
+chains, some runs skip turns.
+
+test/turns.py runs some 300 batches, of up to 10,000 kits, with and without `--skip-turns`. It works out
+from the input files which kits should lose their turns, and expects nothing else to change.

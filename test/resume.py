@@ -1,6 +1,6 @@
 #!/usr/bin/env python3
 """Runs the built program, $PROGRAM, along chains of saves and resumes, while the bench marks kits,
-parts break, arrive and are remeasured, and the design changes.
+parts break, arrive and are remeasured, and the design changes. Some chains skip turns on some days.
 
 Each report and saved file is compared with a model of README.md's rules. The model gets the new kits
 from a plain run on the parts that it finds free. The harms are checked apart from the model.
@@ -68,7 +68,7 @@ def seats_if_whole(design, parts, rows):
     return seats
 
 
-def check_resume(design, rows, saved):
+def check_resume(design, rows, saved, options):
     """Resumes in place. Returns the report, or none if the run was rightly refused."""
     parts = {(row["tray"], row["serial"]): row for row in rows}
     kits, carried, broken = by_kit(saved), {}, []
@@ -81,7 +81,7 @@ def check_resume(design, rows, saved):
             carried[number] = seats, "built" if "built" in marks else "kept"
 
     earlier = Path("kits.csv").read_bytes()
-    finished = run(design, rows, options=["--resume", "kits.csv", "--save", "kits.csv"])
+    finished = run(design, rows, options=["--resume", "kits.csv", "--save", "kits.csv", *options])
     if broken:
         assert (finished.returncode, finished.stdout) == (2, "") and f"kit {broken[0]} " in finished.stderr
         assert Path("kits.csv").read_bytes() == earlier
@@ -95,7 +95,8 @@ def check_resume(design, rows, saved):
     assert before == (f"Withdrawn kits: {', '.join(announced)}\n\n" if announced else "")
 
     taken = {part["serial"] for seats, _ in carried.values() for _, part, _ in seats}
-    _, alone, after_alone = read_report(run(design, [row for row in rows if row["serial"] not in taken]).stdout)
+    free = [row for row in rows if row["serial"] not in taken]
+    _, alone, after_alone = read_report(run(design, free, options=options).stdout)
     highest = max(kits, default=0)
     new = {highest + at: card.replace(f"Kit {at}:", f"Kit {highest + at}:") for at, card in enumerate(alone, 1)}
 
@@ -165,19 +166,21 @@ def next_day(rng, day, design, rows, spared):
     return design | rng.choice(changes + [{}] * 3), changed
 
 
-def check_chain(rng, design, rows):
+def check_chain(rng, design, rows, skipping=()):
+    """Turns are skipped on the days in `skipping`. Day 0 is the first save."""
+    first, *later = [["--skip-turns"] if day in skipping else [] for day in range(6)]
     Path("kits.csv").unlink(missing_ok=True)
-    report = run(design, rows, options=["--save", "kits.csv"]).stdout
-    assert report == run(design, rows).stdout
+    report = run(design, rows, options=["--save", "kits.csv", *first]).stdout
+    assert report == run(design, rows, options=first).stdout
     meanings = {}
     check_harms(report, rows, set(), meanings)
-    for day in range(5):
+    for day, options in enumerate(later):
         saved = read_kits()
         built = mark_kits(rng, saved)
         write_kits(rng, saved)
         spared = {row[3] for row in saved if int(row[0]) in built and rng.random() < 0.9}
         design, rows = next_day(rng, day, design, rows, spared)
-        report = check_resume(design, rows, saved)
+        report = check_resume(design, rows, saved, options)
         if not report:
             return
         check_harms(report, rows, built, meanings)
@@ -204,6 +207,8 @@ for _ in range(120):
     check_chain(rng, *random_batch(rng, SMALL_SIZES))
 for _ in range(30):
     check_chain(rng, *shimmed_batch(rng, rng.choice([2, 5, 10])))
+for _ in range(50):
+    check_chain(rng, *random_batch(rng, SMALL_SIZES), skipping=rng.sample(range(6), 3))
 for outcome in ["PASS", "FAIL", "PASS (kept)", "PASS (built)", "FAIL (built)", "refused"]:
     assert seen[outcome] >= 20, seen
 check_large(rng)
