@@ -159,9 +159,12 @@ of them fail. The last step's time can grow with the failing kits times the left
   matching's, and it ends with both counts, each under its own name.
 - The new matching never has fewer passing lenses than the old pairing. Both are counted from the C
   module's predictions for their own kits, and the old kits are the ones that the C module chose.
-- In a batch with shims, the new matching is the one that was found without shims, which has none, or it
-  passes more lenses than that one or than the ceiling. That the first search gives what deleting the
-  shims' rows would, and that the ceiling is right, are only tested.
+- In a batch with shims, the search ends with the matching that was found without shims, which has none,
+  or it passes more lenses than that one or than the ceiling. That the first search gives what deleting
+  the shims' rows would, and that the ceiling is right, are only tested.
+- The new matching is just what the search ends with, unless `--skip-turns` is given. Then each kit still
+  has the same parts, and is either unchanged or is a passing kit with every rotation at 0°. Its errors
+  are predicted for the rotations that it ends up with.
 - A lens counts as passing exactly when its predicted focus error and lopsidedness, as rounded to the
   nanometer, are both within tolerance.
 - A card has one kit's serials and rotations, and that kit's predicted errors. It says PASS exactly
@@ -190,7 +193,8 @@ and can't be skipped. A breach would stop the program before it printed a card.
   the new matching uses no serial twice, in one kit or in two.
 - Only elements are rotated, and only by whole steps.
 
-A second check that can't be skipped sees that the new matching has as many kits as the old.
+A second check that can't be skipped sees that the new matching has as many kits as the old. A third
+sees that skipping turns changes no kit's verdict, and it's proved to follow that as many lenses pass.
 
 **Only tested:**
 - The C code's arithmetic and sorting, and the glue that hands it the parts.
@@ -200,6 +204,7 @@ A second check that can't be skipped sees that the new matching has as many kits
   and how many lenses it saves.
 - That no card has needless shims, and no leftover part would save a failing kit (see NOTES.md).
 - That moving a tray of shims changes only where its rows are printed, and how few shims are used.
+- That `--skip-turns` finds every kit that can lose its turns, and leaves the kits' numbers as they were.
 - The cards' order and layout, the limits printed on them, and the list of leftover parts.
 - Which unmarked kits are carried over, that all the other parts are matched, and the lines about
   withdrawn and carried kits.

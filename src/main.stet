@@ -168,6 +168,9 @@ fn save(destination: Destination, text: Str) {
 fn run(options: Options) {
   claim if succeeds { io.write_stdout returned _ }
 
+  // Turns are skipped only with --skip-turns.
+  claim before matching.compare(_, skips_turns) { skips_turns == options.skip_turns }
+
   // With --resume, what's carried over comes from that file.
   claim before report.text(_, carried, _) {
     match options.resume {

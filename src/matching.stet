@@ -9,7 +9,7 @@ import ./kit { Kit }
 import ./legacy { Legacy }
 import ./plan { Plan, was_predicted }
 import ./search
-import ./turns
+import ./turns { differs_only_in_turns }
 
 pub type Comparison { pub readonly sorted: Plan, pub readonly rematched: Plan }
   // The new matching never yields fewer passing lenses.
@@ -38,7 +38,18 @@ pub fn compare(batch: Batch, skips_turns: Bool = false) -> Comparison {
     was_predicted(result.sorted) and was_predicted(result.rematched)
   }
 
-  claim if succeeds and batch.has_shims() { gains_from_any_shims(result.rematched) }
+  // The new matching is what the search found, less any turns that it's asked to skip.
+  claim if succeeds {
+    any rematch(_, _) returned searched {
+      (gains_from_any_shims(searched) or not batch.has_shims())
+        and result.rematched.passing_count() == searched.passing_count()
+        and if skips_turns {
+          differs_only_in_turns(result.rematched, searched)
+        } else {
+          identical(result.rematched, searched)
+        }
+    }
+  }
 
   sorted = Plan.judge(batch, Legacy.pair_sorted(batch.trays))
   found = rematch(batch, sorted)

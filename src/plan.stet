@@ -131,7 +131,7 @@ fn has_no_repeats(kits: [Kit], tray: Size) -> Bool {
 }
 
 pub fn is_in_focus(prediction: Prediction, tolerances: Tolerances) -> Bool {
-  prediction.focus.abs() <= tolerances.focus
+  -tolerances.focus <= prediction.focus <= tolerances.focus
 }
 
 pub fn is_centered(prediction: Prediction, tolerances: Tolerances) -> Bool {
