@@ -170,6 +170,7 @@ fn whole_kits(batch: Batch, saved: [SavedKit]) -> List<CarriedKit> {
   positions = batch.trays.map(tray => positions_by_label(tray))
   var kits = List<CarriedKit>()
   for at, each in saved {
+    // No built kit has been passed over so far.
     invariant keeps_every_built_kit(kits, saved[..at], batch.trays)
 
     if each.mark is :withdrawn { continue }
