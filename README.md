@@ -154,37 +154,36 @@ of them fail. The last step's time can grow with the failing kits times the left
 ## How far it's checked
 
 **Proved,** whatever the search and the C code return:
-- Apart from help, the command prints nothing to standard output but its report on the batch that it
-  read. Any cards in it are the carried kits' or the new matching's, any leftovers are the new
-  matching's, and it ends with both counts, each under its own name.
-- The new matching never has fewer passing lenses than the old pairing. Both are counted from the C
-  module's predictions for their own kits, and the old kits are the ones that the C module chose.
-- In a batch with shims, the search ends with the matching that was found without shims, which has none,
-  or it passes more lenses than that one or than the ceiling. That the first search gives what deleting
-  the shims' rows would, and that the ceiling is right, are only tested.
-- The new matching is just what the search ends with, unless `--skip-turns` is given. Then each kit still
-  has the same parts, and is either unchanged or is a passing kit with every rotation at 0°. Its errors
-  are predicted for the rotations that it ends up with.
+- The new matching never has fewer passing lenses than the old pairing. The C module chose the old kits,
+  and both counts come from its predictions.
 - A lens counts as passing exactly when its predicted focus error and lopsidedness, as rounded to the
   nanometer, are both within tolerance.
 - A card has one kit's serials and rotations, and that kit's predicted errors. It says PASS exactly
-  when the kit passes, and "within" exactly for an error that is. The proof stops at the cells of one
-  card: laying them out, and printing one card for each kit, are only tested.
+  when the kit passes, and "within" exactly for an error that is.
+- Apart from help, standard output has only the report on the files that were read. Any cards in it are
+  for carried or new kits, and any leftovers are the new matching's. It ends with both counts, each under
+  its own name.
+- Shims are used only if that passes more lenses than the search without them did, or than the ceiling
+  (see How it works). Otherwise the kits are that search's. That this search gives what deleting the
+  shims' rows would, and that the ceiling is right, are only tested.
+- `--skip-turns` changes no kit's parts. A kit either stays as it was, or passes and has every rotation
+  at 0°. Its errors are predicted for the rotations that it ends up with. Without the option, the kits
+  are just as the search left them.
 - A blank is refused exactly when the tray is sensitive to that measurement or is sorted on it. A
   wedge's angle is needed exactly when the tray is sensitive to wedge and the wedge isn't zero.
-- If a parts file is accepted, its header names `tray` and `serial`, and every row was decoded. Each
-  row's part is in the tray that it names, with every value that it gave, and there are as many parts
-  as rows. No two parts have the same serial. The proof takes the decoders' answers on trust, and stops
-  at what's handed to C.
-- In a resumed run that isn't refused, each kit that was read as built is carried over, and none that was
-  read as withdrawn. A carried kit has the number, serials, trays and rotations that were read, and is
-  predicted from today's files. Reading and writing the kits file's rows are only tested.
-- No part of a carried kit is among those that the new kits and the leftovers come from. Those
-  have today's measurements and design too.
-- Each kit that was read is either carried over or withdrawn. New kits all get different numbers, above
-  any that was read.
-- With `--save`, no card is printed until the save has succeeded, and the file's text is made from the same
-  list of kits as the cards.
+- If a parts file is accepted, its header names `tray` and `serial`, and no row is skipped. Each row gives
+  one part, in the tray that it names and with every value that it gave. No two parts have exactly the
+  same serial.
+- In a resumed run that isn't refused, each saved kit is either carried over or withdrawn. One marked
+  built is carried over, and one marked withdrawn isn't. A carried kit keeps its number, parts and
+  rotations, and is predicted from today's files.
+- New kits and leftovers come only from parts that are in no carried kit, with today's measurements and
+  design. New kits all get different numbers, above any in the resumed file.
+- With `--save`, no card is printed until a save has succeeded. That the saved file holds the kits on the
+  cards is only tested.
+
+These proofs start once a file's rows have been decoded, and stop at what one card says. So it's only
+tested that the kits file is read correctly, and that each kit gets just one card, under its own number.
 
 **Checked on every run,** by a check that's proved to refuse exactly the kits that break these rules,
 and can't be skipped. A breach would stop the program before it printed a card.
@@ -197,9 +196,9 @@ A second check that can't be skipped sees that the new matching has as many kits
 sees that skipping turns changes no kit's verdict, and it's proved to follow that as many lenses pass.
 
 **Only tested:**
-- The C code's arithmetic and sorting, and the glue that hands it the parts.
+- The C code's arithmetic, rounding and sorting, and the glue that hands it the parts.
 - Decoding JSON and CSV, accepting every valid file, keeping the file's order, and telling which
-  serials or trays' names look alike.
+  serials or trays' names look alike. REVIEWS.md has some look-alike serials that get through.
 - That the old pairing makes as many kits as the trays allow, that the search's kits pass the checks,
   and how many lenses it saves.
 - That no card has needless shims, and no leftover part would save a failing kit (see NOTES.md).
