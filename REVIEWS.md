@@ -55,3 +55,52 @@ These look deliberate, or fall in a gap that README.md or NOTES.md names, but co
 - Saving onto links, inputs, folders and /dev, a full output, and 30 pairs of runs racing to replace one file.
 - Speed: 100,000 kits took 36 s, 100 kits with 50,000 spacers in each tray 27 s, and 100 kits with 10,000
   equal shims 2 s.
+
+## 2027-01-09, of f1d3717
+
+This review looked where the one above didn't, and found no new bug. The bug above is still there.
+
+### For the owner to decide
+No rule forbids these, but they could hurt a user. The worst is first, and the numbers go on from above.
+
+7. **A wedged spacer has to be fitted one way round, and nothing tells the bench.** Take one element and one
+   spacer, each with a wedge of 1 at 0° and a wedge sensitivity of 4. The card says PASS, with 0.000 µm of
+   lopsidedness, `rotate 180°` for the element and no angle for the spacer. That holds only if the spacer's
+   mark is on the barrel's. A quarter turn away it's 5.657 µm, where 3 is allowed. README.md doesn't say to
+   line the marks up, and a shim's row has no angle either. The example's spacers have no wedge.
+8. **A kit that the bench marks `fail` goes back to `pass`.** Save the example, change `pass` to `fail` on kit
+   1's rows, as for a lens that failed a real test, and resume and save. The card says `Kit 1: PASS (kept)`,
+   and the file says `pass` again, with no warning. Only `built` and `withdrawn` count as marks.
+9. **A second `--resume` silently replaces the first.** With `--resume a.csv --resume b.csv`, as from someone
+   who has two benches' files, only b.csv counts. F09, which was in a built kit in a.csv, was on another
+   kit's card. Of two `--save` options, too, only the last is written.
+10. **Ditto marks in an extra column swallow rows.** A lone `"` in the `note` cells of two rows reads as one
+    quoted cell. With one on kit 1's last row, and one on `2,built,front,F07,270`, the mark was lost: kit 2
+    was withdrawn, and F07 went into kit 13. In a parts file, a part vanished from the cards and leftovers
+    without a word. It's valid CSV, so this is a risk for files that are edited as plain text.
+11. **A spreadsheet that turns serials into numbers can swap two parts.** Rename F09 to `7.10`, save, and add a
+    spare front element `7.1`. If the kits file comes back with `1,built,front,7.1,330`, the built kit is
+    carried with the wrong part, and `7.10` is listed as left over. I made that edit by hand. README.md
+    doesn't say to open the serials as text.
+12. **The search also scraps lenses in tiny batches** (see 4). Take four trays of elements with a thickness
+    sensitivity of 1, at ±1, and thicknesses of (16, -5, 2), (-9, 9, -10), (-16, -1, 12) and (9, -3, -4). In the
+    order listed, all three kits have no error at all, but the program passes 1 of 3. It fell short in 16 of
+    300 such batches. With wedges too, five kits that could all pass lost 1% of their lenses at the example's
+    tolerances, and 10% at ±2 and 1.
+13. **Two refusals that README.md doesn't lead one to expect.** A `rotation_step` of 22.5 is refused, though it
+    divides 360. A tray of shims that's sensitive only to wedge still needs thicknesses, because of the
+    default `sort_by`, though shims are never sorted.
+
+### Tried, with nothing else found
+- 1,000 drawn batches with near ties, sensitivities from 1e-300 to 1e6, tolerances from 0 to 9e15, and sizes on
+  both sides of a group's 100 kits. None panicked, took over 2 s or broke rule 7 or 8.
+- 900 batches that were built from a known perfect matching (see 12).
+- Lines that end in CR alone, unnamed and nearly repeated columns, stray quotes, odd statuses and rotations,
+  and a tray that changes its kind between a save and a resume.
+- The build that `stet release` makes, through a link, on the PATH and with no environment. A batch of 10,000
+  kits got the same cards on one, three and four cores.
+- Input from pipes, closed and non-blocking output, output sent to the kits file, odd and longest file names,
+  and a kits file that another program has locked. A replaced file keeps its owner, mode and attributes.
+- 30 runs killed in the middle of a save. Each left the old file whole, and the next run saved as usual.
+- Speed: 10,000 kits that nearly all fail took 9 s, and 1,000 kits of 100 trays 1 s. 500,000 kits at loose
+  tolerances took 20 s and 1.1 GB to match and save, and 13 s to resume.
