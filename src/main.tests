@@ -791,3 +791,50 @@ test "--skip-turns is in the help, and takes no value" with scenarios {
     expect run_command("{skipping}=yes").exit_code == 2
   })
 }
+
+// The design has a front and a gap. The rows follow a header.
+fn with_two_trays(rows: Str, scene: fn()) {
+  lens = design_of("front gap")
+  parts = parts_file("") + rows
+  scenarios.run(main, autostart: false, files: [("design", lens), ("parts", parts)], scene)
+}
+
+const two_pairs = "front,F1,2,\nfront,F2,10,\ngap,G1,,-2\ngap,G2,,-9.5\n"
+
+const one_built_one_new = """
+  Kit 1: PASS (built)
+    front  F1  rotate 0°
+    gap    G1
+    focus error   0.000 µm  within ±1.000
+    lopsidedness  0.000 µm  within 1.000
+
+  Kit 2: PASS
+    front  F2  rotate 0°
+    gap    G2
+    focus error   0.500 µm  within ±1.000
+    lopsidedness  0.000 µm  within 1.000
+
+  Carried over:       1 of 1 lenses pass
+  Old sorted pairing: 1 of 1 lenses pass
+  New matching:       1 of 1 lenses pass
+
+  """
+
+test "a part that's listed again with a line break or a direction mark is refused" with scenarios {
+  twin = each("F 1\n", "\u{202d}F 1\u{202c}", "F 1\u{2028}", "F 1\u{1}", "F\t1")
+  with_two_trays("front,F 1,2,\nfront,\"{twin}\",2,\ngap,G1,,-2\ngap,G2,,-2\n", () => {
+    finished = run_command("design parts --save kits.csv")
+    expect finished.exit_code == 2 and finished.stdout == "" and read_file("kits.csv") is none
+    expect finished.stderr.starts_with("lensmatch: parts: line 3: the serial ")
+    expect finished.stderr.ends_with(" is listed twice\n")
+  })
+}
+
+test "a resume finds parts whose serials have lost line breaks and direction marks" with scenarios {
+  with_two_trays(two_pairs.replace("G1", "G 1"), () => {
+    rows = "1,built,front,\"\u{202d}F1\u{202c}\n\",0\n1,pass,gap,\u{2066}G\t1\u{2069},\n"
+    write_file("kits.csv", kits_file_of("") + rows)
+    expect run_command("design parts --resume kits.csv")
+      == CommandResult { stdout: one_built_one_new.replace("F1  ", "F1   ").replace("G1", "G 1") }
+  })
+}
