@@ -7,7 +7,7 @@
 
 ## Rules that must always hold
 1. Each kit has exactly one part from every required tray.
-2. No part is used twice.
+2. No part is used twice, whatever invisible characters its serial has.
 3. A kit passes only if it meets every tolerance.
 4. The new matching never yields fewer passing lenses than the old one.
 5. Both matchings are judged by the old module's prediction, for the very parts and rotations that
@@ -57,8 +57,13 @@ Rules 4, 7 and 8, and those below about the number of kits, shims and leftovers,
   a cell are ignored too, but can't be outside its quotes. Names and serials are case-sensitive.
 - A serial may have any characters, and letters that merely resemble each other are different.
 - Serials that differ only in invisible characters, in the kind or number of spaces between words or
-  around them, or in how an accent is encoded are the same serial, so a file can't list both. A serial
-  that a card would show as nothing, or as "(leave out)", is refused.
+  around them, or in how an accent is encoded are the same serial, so a file can't list both, and a
+  resume finds either by the other. A serial that's the same as an empty one or "(leave out)" is refused.
+- Tabs and line breaks of any kind (LF, VT, FF, CR, U+0085, U+2028 and U+2029) are spaces. Every other
+  control character is invisible, and so is all that Unicode ignores by default, such as direction marks.
+- A card prints a tab, a line break or another control character as �. So two different serials can
+  print alike, as when one has a tab where the other has U+0001.
+- A row's tray is found by the rule for serials, in the parts file and in the kits file.
 
 ## Skipping turns
 - With `--skip-turns`, a new kit that passes, and would also pass with every element at 0°, gets 0° for

@@ -54,6 +54,10 @@ A serial may have any characters, and letters that merely resemble each other ar
 with a Latin A and with a Cyrillic A are two parts, and one part that's listed both ways could go
 into two kits.
 
+Invisible characters, such as control characters and direction marks, don't count when serials or trays'
+names are compared. Nor does the kind or number of spaces, and tabs and line breaks are spaces. So F09 and
+F09 with a line break after it are one part, and a file that lists both is refused.
+
 ## Skipping turns
 
     out/lensmatch examples/triplet.json examples/triplet.csv --skip-turns
@@ -198,7 +202,7 @@ sees that skipping turns changes no kit's verdict, and it's proved to follow tha
 **Only tested:**
 - The C code's arithmetic, rounding and sorting, and the glue that hands it the parts.
 - Decoding JSON and CSV, accepting every valid file, keeping the file's order, and telling which
-  serials or trays' names look alike. REVIEWS.md has some look-alike serials that get through.
+  serials or trays' names look alike. That's tried with every character in Unicode.
 - That the old pairing makes as many kits as the trays allow, that the search's kits pass the checks,
   and how many lenses it saves.
 - That no card has needless shims, and no leftover part would save a failing kit (see NOTES.md).

@@ -21,6 +21,19 @@ pub data Part {
 pub data Tray { slot: Slot, parts: List<Part> }
 pub data Batch { tolerances: Tolerances, rotation_step: RotationStep, trays: List<Tray> }
 
+// Each tray's position, by the appearance of its name.
+pub fn positions_by_name(trays: [Tray]) -> Map<Text, Size> {
+  claim are_positions_in(result, trays)
+
+  var positions = Map<Text, Size>()
+  for at, tray in trays { positions[appearance(tray.slot.name)] = at }
+  positions
+}
+
+spec fn are_positions_in(positions: Map<Text, Size>, trays: [Tray]) -> Bool {
+  every name, at in positions { at < trays.size and appearance(trays[at].slot.name) == name }
+}
+
 // The step that a tray's parts are rotated by. A full turn leaves only the rotation 0.
 pub fn Batch.step_for(self, tray: Size) -> RotationStep {
   if @trays[tray].slot.kind.can_rotate { @rotation_step } else { 360 }
@@ -168,7 +181,7 @@ spec fn has_column(names: [Text], column: Str) -> Bool {
 // needs.
 spec fn holds_row(trays: [Tray], row: Row) -> Bool {
   any tray in trays {
-    tray.slot.name == row.tray
+    appearance(tray.slot.name) == appearance(row.tray)
       and not lacks_a_needed_value(row, tray.slot)
       and any part in tray.parts { keeps_every_value(part, row) }
   }
@@ -181,14 +194,16 @@ spec fn has_slots(trays: [Tray], slots: [Slot]) -> Bool {
 }
 
 // The trays while they're being filled, and the appearance of each serial that has been seen.
-type Intake { trays: List<Tray>, serials: Set<Text> }
+type Intake { trays: List<Tray>, positions: Map<Text, Size>, serials: Set<Text> }
+  claim are_positions_in(@positions, @trays)
   claim has_unique_serials(@trays)
   claim every tray in @trays {
     every part in tray.parts { @serials.has(appearance(part.serial)) }
   }
 
 fn Intake.new(slots: [Slot]) -> Intake {
-  Intake { trays: slots.map(slot => Tray { slot, parts: [] }), serials: Set() }
+  trays = slots.map(slot => Tray { slot, parts: [] })
+  Intake { positions: positions_by_name(trays), trays, serials: Set() }
 }
 
 fn Intake.add(edit self, row: Row) {
@@ -201,8 +216,8 @@ fn Intake.add(edit self, row: Row) {
     if holds_row(old @trays, earlier) { holds_row(@trays, earlier) }
   }
 
-  edit tray =
-    @trays.first_where(tray => tray.slot.name == row.tray) else fail Problem.unknown_tray(row.tray)
+  at = @positions.get(appearance(row.tray)) else fail Problem.unknown_tray(row.tray)
+  edit tray = @trays[at]
   serial = appearance(row.serial)
   if looks_like_no_part(serial) { fail Problem.unreadable_serial }
   if @serials.has(serial) { fail Problem.repeated_serial(row.serial) }

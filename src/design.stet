@@ -9,7 +9,7 @@ pub type Tolerance = Microns where it >= 0, "can't be negative"
 // The range is far beyond any real lens. It keeps infinities and NaN out of the prediction.
 pub type Number = F64 where -1e6 <= it <= 1e6, "must be from -1000000 to 1000000"
 
-// The parts file's cells are trimmed, so no row could name a tray that had a space at either end.
+// Cells are trimmed, so a space at either end of a name wouldn't be read back from a file.
 pub type TrayName = Text
   where appearance(it) != "", "can't be blank", it == it.trim(), "can't begin or end with a space"
 

@@ -1,6 +1,6 @@
 // The CSV file that carries a batch's kits from one run to the next.
 import csv
-import ./batch { MissingColumn, Tray, looks_like_no_part }
+import ./batch { MissingColumn, Tray, looks_like_no_part, positions_by_name }
 import ./carry { Carryover, Mark, SavedKit, SavedPart }
 import ./kit { Degrees, KitNumber }
 import ./label { appearance }
@@ -85,7 +85,8 @@ Row is csv.Csv
 
 // Returns the file's kits by rising number. `trays` are today's.
 pub fn parse(trays: [Tray], text: Str) -> List<SavedKit> {
-  var intake = Intake { kits: Map(), labels: Set() }, reader = csv.named_reader(text, ',')
+  var intake = Intake { positions: positions_by_name(trays), kits: Map(), labels: Set() }
+  var reader = csv.named_reader(text, ',')
   for column in columns {
     if not reader.names.any(name => name.trim() == column) { fail MissingColumn { column } }
   }
@@ -98,8 +99,8 @@ pub fn parse(trays: [Tray], text: Str) -> List<SavedKit> {
   intake.kits.values().sorted_by(kit => kit.number)
 }
 
-// The kits so far, and the appearance of each serial that has been seen.
-type Intake { kits: Map<KitNumber, SavedKit>, labels: Set<Text> }
+// The trays' positions, the kits so far, and the appearance of each serial that has been seen.
+type Intake { positions: Map<Text, Size>, kits: Map<KitNumber, SavedKit>, labels: Set<Text> }
 
 fn Intake.add(edit self, row: Row, trays: [Tray]) {
   edit kit = @kits.get_or_insert_by(row.kit, () => SavedKit {
@@ -112,7 +113,7 @@ fn Intake.add(edit self, row: Row, trays: [Tray]) {
   if row.only_withdraws() { return }
 
   if row.tray == "" or row.serial == "" { fail Problem.blank_part }
-  at = trays.find_where(tray => tray.slot.name == row.tray) else fail Problem.unknown_tray(row.tray)
+  at = @positions.get(appearance(row.tray)) else fail Problem.unknown_tray(row.tray)
   if row.rotation is none and trays[at].slot.kind.can_rotate { fail Problem.no_rotation }
   label = appearance(row.serial)
   if looks_like_no_part(label) { fail Problem.unreadable_serial }
