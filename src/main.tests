@@ -838,3 +838,60 @@ test "a resume finds parts whose serials have lost line breaks and direction mar
       == CommandResult { stdout: one_built_one_new.replace("F1  ", "F1   ").replace("G1", "G 1") }
   })
 }
+
+test "a spacer or a shim whose wedge matters gets an angle, which isn't saved" with scenarios {
+  lens = """
+    \{
+      "tolerances": \{ "focus": 1, "lopsidedness": 1 },
+      "rotation_step": 90,
+      "trays": [
+        \{
+          "name": "front", "kind": "element", "sort_by": "power",
+          "sensitivity": \{ "power": 1, "wedge": 4 }
+        },
+        \{ "name": "gap", "kind": "spacer", "sensitivity": \{ "thickness": 1, "wedge": 4 } },
+        \{ "name": "flat", "kind": "spacer", "sensitivity": \{ "thickness": 1, "wedge": 4 } },
+        \{ "name": "ring", "kind": "spacer", "sensitivity": \{ "thickness": 1 } },
+        \{ "name": "shim", "kind": "shim", "sensitivity": \{ "thickness": -1, "wedge": 2 } },
+        \{ "name": "foil", "kind": "shim", "sensitivity": \{ "thickness": -1, "wedge": 2 } }
+      ]
+    }
+    """
+
+  parts = """
+    tray,serial,power,thickness,wedge,wedge_angle
+    front,F1,5,,1,0
+    gap,G1,,0,1,0
+    flat,L1,,0,0,
+    ring,R1,,0,3,45
+    shim,S1,,5,0.25,90
+    foil,T1,,40,1,0
+    """
+
+  scenarios.run(main, autostart: false, files: [("design", lens), ("parts", parts)], () => {
+    expect run_command("design parts --save kits.csv") == CommandResult {
+      stdout: """
+        Kit 1: PASS
+          front  F1           rotate 180°
+          gap    G1           rotate 0°
+          flat   L1
+          ring   R1
+          shim   S1           rotate 0°
+          foil   (leave out)
+          focus error   0.000 µm  within ±1.000
+          lopsidedness  0.500 µm  within 1.000
+
+        Left over
+          foil  T1
+
+        Old sorted pairing: 0 of 1 lenses pass
+        New matching:       1 of 1 lenses pass
+
+        """,
+    }
+
+    expect read_file("kits.csv") == kits_file_of(
+      "1,pass,front,F1,180 1,pass,gap,G1, 1,pass,flat,L1, 1,pass,ring,R1, 1,pass,shim,S1,"
+    )
+  })
+}
