@@ -96,11 +96,13 @@ fn card_for(plan: Plan, number: Size) -> Card {
 
 fn part_row(tray: Tray, entry: Pick?) -> List<Text> {
   claim result == match entry {
-    some(pick) if tray.slot.kind is :element => [
-      tray.slot.name,
-      tray.parts[pick.part].serial,
-      "rotate {pick.rotation}°",
-    ]
+    some(pick)
+      if tray.slot.kind is :element
+        or (tray.parts[pick.part].wedge != 0.0 and tray.slot.sensitivity.wedge != 0.0) => [
+          tray.slot.name,
+          tray.parts[pick.part].serial,
+          "rotate {pick.rotation}°",
+        ]
     some(pick) => [tray.slot.name, tray.parts[pick.part].serial]
     none => [tray.slot.name, no_part]
   }

@@ -1,7 +1,9 @@
 import csv
 import ./batch { Part }
-import ./fixtures { batch_of, kit_of, tray_of }
-import ./kit { Kit }
+import ./design { Kind }
+import ./fixtures { batch_of, kit_of, tray_of, wedged }
+import ./kit { Degrees, Kit }
+import ./legacy { Legacy }
 
 fn cards_of(plan: Plan) -> Text { cards(roster.of_new(plan)) }
 
@@ -31,6 +33,28 @@ test "a card has a kit's parts, rotations and errors, and passing kits come firs
 
 
     """
+}
+
+// A fitted part, and the angle that the bench leaves it at if the card gives none.
+data Seat { kind: Kind, wedge: Int, wedge_angle: Degrees, sensitivity: Int, lies_at: Degrees }
+  where 0 <= wedge <= 2, -2 <= sensitivity <= 2
+
+fn Seat.tray(self, name: Str) -> Tray {
+  var tray = wedged(name, @kind, F64(@wedge), F64(@wedge_angle))
+  tray.slot.sensitivity.wedge = F64(@sensitivity)
+  tray
+}
+
+test "any lens that's built as its card says has the card's errors" (seats: [Seat; 4]) {
+  batch = batch_of(List.filled_by(seats.size, at => seats[at].tray("tray{at}")))
+  plan = Plan.judge(batch, [kit_of([0, 0, 0, 0])])
+  rows = cards_of(plan).lines()
+  picks: List<Pick?> = List.filled_by(seats.size, at => Pick {
+    part: 0,
+    rotation: if rows[at + 1].ends_with("rotate 0°") { 0 } else { seats[at].lies_at },
+  })
+
+  expect Legacy.predict(batch.trays, [Kit { picks }]) == plan.predictions
 }
 
 // The verdict, and what's said of each error, for a lens whose tolerances are ±5 and 2.

@@ -81,6 +81,16 @@ def passes(design, focus, lopsidedness):
     return is_within(design, "focus", focus) and is_within(design, "lopsidedness", lopsidedness)
 
 
+def audit_angles(seats, card):
+    """The card gives an angle for each element and each part whose wedge counts, and for no other part."""
+    expected = [
+        (tray["name"], str(rotation))
+        for tray, part, rotation in seats
+        if tray["kind"] == "element" or (part.get("wedge") and tray["sensitivity"].get("wedge"))
+    ]
+    assert re.findall(r"^ +(\S+) .* rotate (\d+)°$", card, re.MULTILINE) == expected, card
+
+
 def audit_shims(design, seats, is_passing, card):
     """A failing kit has no shims, and a passing one has no one or two that it would pass without."""
     shims = [seat for seat in seats if seat[0]["kind"] == "shim"]
@@ -123,13 +133,14 @@ def audit_card(design, parts, leftovers, number, card):
     seats = []
     for tray, row in zip(design["trays"], rows, strict=True):
         name, serial, rotation = re.fullmatch(r" +(\S+) +(.+?)(?: +rotate (\d+)°)?", row).groups()
-        assert name == tray["name"] and (rotation is not None) == (tray["kind"] == "element"), card
+        assert name == tray["name"], card
         if serial == "(leave out)":
             assert tray["kind"] == "shim", card
             continue
-        assert int(rotation or 0) in range(0, 360, design["rotation_step"]), card
+        assert int(rotation or 0) in range(0, 360, design["rotation_step"] if tray["kind"] == "element" else 360), card
         seats.append((tray, parts[name][serial], int(rotation or 0)))
 
+    audit_angles(seats, card)
     is_passing = audit_errors(design, seats, card)
     assert title == f"Kit {number}: {'PASS' if is_passing else 'FAIL'}", card
     audit_shims(design, seats, is_passing, card)

@@ -12,7 +12,8 @@ import time
 from collections import Counter
 from pathlib import Path
 
-from audit import SMALL_SIZES, audit_errors, make_part, passes, predict, random_batch, run, shimmed_batch, triplet_batch
+from audit import SMALL_SIZES, audit_angles, audit_errors, make_part, passes, predict, random_batch, run
+from audit import shimmed_batch, triplet_batch
 
 HEADER = ["kit", "status", "tray", "serial", "rotation"]
 seen = Counter()
@@ -38,12 +39,14 @@ def by_kit(rows):
     return dict(sorted(kits.items()))
 
 
-def read_card(card):
-    """Returns the card's number, its verdict, and the tray, serial and rotation of each fitted part."""
+def read_card(design, card):
+    """Returns the card's number, its verdict, and each fitted part's tray, serial and rotation as they're saved."""
+    elements = {tray["name"] for tray in design["trays"] if tray["kind"] == "element"}
     title, *rows, _, _ = card.split("\n")
     number, verdict = re.fullmatch(r"Kit (\d+): (.*)", title).groups()
     cells = [re.fullmatch(r" +(\S+) +(.+?)(?: +rotate (\d+)°)?", row).groups("") for row in rows]
-    return int(number), verdict, [list(row) for row in cells if row[1] != "(leave out)"]
+    fitted = [[tray, serial, angle if tray in elements else ""] for tray, serial, angle in cells if serial != "(leave out)"]
+    return int(number), verdict, fitted
 
 
 def read_report(text):
@@ -103,9 +106,10 @@ def check_resume(design, rows, saved, options):
     to_save = [[str(number), "withdrawn", "", "", ""] for number in withdrawn]
     order = []
     for card in cards:
-        number, verdict, fitted = read_card(card)
+        number, verdict, fitted = read_card(design, card)
         if number in carried:
             seats, origin = carried[number]
+            audit_angles(seats, card)
             assert verdict == f"{'PASS' if audit_errors(design, seats, card) else 'FAIL'} ({origin})", card
             assert [(tray, serial, int(rotation or 0)) for tray, serial, rotation in fitted] == [
                 (tray["name"], part["serial"], rotation) for tray, part, rotation in seats
@@ -123,10 +127,10 @@ def check_resume(design, rows, saved, options):
     return finished.stdout
 
 
-def check_harms(report, rows, built, meanings):
+def check_harms(design, report, rows, built, meanings):
     """`meanings` has the parts and rotations of every card that the chain has printed."""
     _, cards, after = read_report(report)
-    printed = {number: fitted for number, _, fitted in map(read_card, cards)}
+    printed = {number: fitted for number, _, fitted in (read_card(design, card) for card in cards)}
     for number, fitted in printed.items():
         assert meanings.setdefault(number, sorted(fitted)) == sorted(fitted), f"kit {number} means other parts"
     assert built <= printed.keys(), "a built kit is gone"
@@ -173,7 +177,7 @@ def check_chain(rng, design, rows, skipping=()):
     report = run(design, rows, options=["--save", "kits.csv", *first]).stdout
     assert report == run(design, rows, options=first).stdout
     meanings = {}
-    check_harms(report, rows, set(), meanings)
+    check_harms(design, report, rows, set(), meanings)
     for day, options in enumerate(later):
         saved = read_kits()
         built = mark_kits(rng, saved)
@@ -183,7 +187,7 @@ def check_chain(rng, design, rows, skipping=()):
         report = check_resume(design, rows, saved, options)
         if not report:
             return
-        check_harms(report, rows, built, meanings)
+        check_harms(design, report, rows, built, meanings)
 
 
 def check_large(rng):
