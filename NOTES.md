@@ -22,6 +22,7 @@
 11. A carried kit says PASS only if today's measurements meet today's tolerances.
 12. Skipping turns never costs a passing lens.
 13. A card's errors and verdict are those of the rotations printed on it.
+14. A card gives the angle of every part whose angle affects its prediction.
 
 In a resumed run, the parts in no carried kit are matched exactly as if they were the whole parts file.
 Rules 4, 7 and 8, and those below about the number of kits, shims and leftovers, cover only those parts.
@@ -73,7 +74,8 @@ Rules 4, 7 and 8, and those below about the number of kits, shims and leftovers,
 ## Saving and resuming
 - A kit number is at most 9,223,372,036,854,775,807. A file with a higher one is refused, and so is a run
   whose new kits would need one. 007 and 7 are the same kit.
-- A spacer or a shim may have a rotation of 0 or a blank. With any other, its kit isn't whole.
+- A spacer's or a shim's rotation is saved as a blank, even if its card says `rotate 0°`. A resume takes 0
+  or a blank. With any other, its kit isn't whole.
 - A row like `7,withdrawn,,,` may be repeated, and withdraws kit 7 even if it has other rows.
 - The rows of a withdrawn kit are checked like any others, so a serial can't be in it and another kit.
 - If several built kits aren't whole, the refusal names the lowest.

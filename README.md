@@ -23,8 +23,12 @@ Old sorted pairing: 2 of 12 lenses pass
 New matching:       12 of 12 lenses pass
 ```
 
-A rotation is clockwise, from the barrel's mark to the mark on the part's rim. The exit code is 0
-even if some kits fail, 2 for bad input, and 3 if the output or the kits couldn't be written.
+A rotation is clockwise, from the barrel's mark to the mark on the part's rim, so **0° means lining up the
+marks.** Spacers and shims are never turned, but one says `rotate 0°` if it has a wedge and its tray is
+sensitive to wedge. A part with no angle may lie any way round.
+
+The exit code is 0 even if some kits fail, 2 for bad input, and 3 if the output or the kits couldn't be
+written.
 
 **The C module in legacy/ is a stand-in,** because the factory's own wasn't supplied. Its
 formulas are ordinary first-order optics, and haven't been compared with a real lens. The search
@@ -164,6 +168,8 @@ of them fail. The last step's time can grow with the failing kits times the left
   nanometer, are both within tolerance.
 - A card has one kit's serials and rotations, and that kit's predicted errors. It says PASS exactly
   when the kit passes, and "within" exactly for an error that is.
+- A fitted part's row has an angle exactly when it's an element, or neither its wedge nor its tray's
+  sensitivity to wedge is zero. That no other part's angle changes the prediction is only tested.
 - Apart from help, standard output has only the report on the files that were read. Any cards in it are
   for carried or new kits, and any leftovers are the new matching's. It ends with both counts, each under
   its own name.

@@ -644,19 +644,19 @@ test "--skip-turns changes only the kit that's on its tolerance unturned" with s
   skipped = """
     Kit 1: PASS
       front  F2  rotate 180°
-      gap    G2
+      gap    G2  rotate 0°
       focus error   0.000 µm  within ±1.000
       lopsidedness  0.201 µm  within 1.000
 
     Kit 2: PASS
       front  F1  rotate 0°
-      gap    G1
+      gap    G1  rotate 0°
       focus error   0.000 µm  within ±1.000
       lopsidedness  1.000 µm  within 1.000
 
     Kit 3: FAIL
       front  F3  rotate 180°
-      gap    G3
+      gap    G3  rotate 0°
       focus error   60.000 µm  OUTSIDE ±1.000
       lopsidedness   0.200 µm  within 1.000
 
@@ -680,7 +680,7 @@ test "an unturned kit keeps its shim" with scenarios {
       stdout: """
         Kit 1: PASS
           front  F1  rotate 0°
-          gap    G1
+          gap    G1  rotate 0°
           shim   S1
           focus error   0.000 µm  within ±1.000
           lopsidedness  0.500 µm  within 1.000
@@ -703,7 +703,7 @@ test "--skip-turns keeps every turn of a kit that needs one" with scenarios {
       stdout: """
         Kit 1: PASS
           front  F1  rotate 180°
-          gap    G1
+          gap    G1  rotate 0°
           rear   R1  rotate 180°
           focus error   0.000 µm  within ±1.000
           lopsidedness  0.000 µm  within 1.000
@@ -722,13 +722,13 @@ const two_wedged_kits =
 const first_unturned = """
   Kit 1: PASS
     front  F1  rotate 0°
-    gap    G1
+    gap    G1  rotate 0°
     focus error   0.000 µm  within ±1.000
     lopsidedness  0.700 µm  within 1.000
 
   Kit 2: PASS
     front  F2  rotate 180°
-    gap    G2
+    gap    G2  rotate 0°
     focus error   0.000 µm  within ±1.000
     lopsidedness  0.200 µm  within 1.000
   """
@@ -764,13 +764,13 @@ test "a carried kit keeps turns that it doesn't need, while a new one loses them
       stdout: """
         Kit 1: PASS ({origin})
           front  F1  rotate 180°
-          gap    G1
+          gap    G1  rotate 0°
           focus error   0.000 µm  within ±1.000
           lopsidedness  0.100 µm  within 1.000
 
         Kit 2: PASS
           front  F2  rotate 0°
-          gap    G2
+          gap    G2  rotate 0°
           focus error   0.000 µm  within ±1.000
           lopsidedness  0.700 µm  within 1.000
 

@@ -27,7 +27,7 @@ spec fn has_required_parts(kit: Kit, trays: [Tray]) -> Bool {
   }
 }
 
-// Only an element is rotated, and only by whole steps. A card gives no rotation for any other part.
+// Only an element is rotated, and only by whole steps. Any other part stays at 0°.
 spec fn has_allowed_rotations(kit: Kit, batch: Batch) -> Bool {
   every at, tray in batch.trays {
     if kit.picks.get(at) is some(some(pick)) {

@@ -108,8 +108,12 @@ fn part_row(tray: Tray, entry: Pick?) -> List<Text> {
   }
 
   pick = entry else return [tray.slot.name, no_part]
-  var row: List<Text> = [tray.slot.name, tray.parts[pick.part].serial]
-  if tray.slot.kind.can_rotate { row.push("rotate {pick.rotation}°") }
+  part = tray.parts[pick.part]
+  var row: List<Text> = [tray.slot.name, part.serial]
+
+  // A spacer or a shim is never turned, but its wedge is predicted with the marks lined up.
+  has_wedge = part.wedge != 0.0 and tray.slot.sensitivity.wedge != 0.0
+  if tray.slot.kind.can_rotate or has_wedge { row.push("rotate {pick.rotation}°") }
   row
 }
 
