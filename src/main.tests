@@ -895,3 +895,29 @@ test "a spacer or a shim whose wedge matters gets an angle, which isn't saved" w
     )
   })
 }
+
+const built_pair = "1,built,front,F1,0 1,pass,gap,G1,"
+
+test "--resume and --save can't be given twice, however they're written" with scenarios {
+  with_two_trays(two_pairs, () => {
+    write_file("a.csv", kits_file_of(built_pair))
+    write_file("b.csv", kits_file_of("2,built,front,F2,0 2,pass,gap,G2,"))
+    (option, first, second) = each(
+      ("--resume", "a.csv", each("a.csv", "b.csv")),
+      ("--save", "c.csv", each("c.csv", "d.csv")),
+    )
+
+    earlier = "{option}{each(" ", "=")}{first}"
+    later = "{option}{each(" ", "=")}{second}"
+    expect run_command(each("design parts {earlier} {later}", "{earlier} design parts {later}"))
+      == refusal("{option} was given twice (see --help)")
+    expect read_file("c.csv") is none and read_file("d.csv") is none
+  })
+}
+
+test "--skip-turns may be given twice" with scenarios {
+  with_wedges("front gap", 90, two_wedged_kits, () => {
+    finished = run_command("{skipping} --skip-turns")
+    expect finished.exit_code == 0 and finished == run_command(skipping)
+  })
+}
