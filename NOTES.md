@@ -67,6 +67,7 @@ Rules 4, 7 and 8, and those below about the number of kits, shims and leftovers,
 - A row's tray is found by the rule for serials, in the parts file and in the kits file.
 
 ## Skipping turns
+- Giving `--skip-turns` twice is the same as giving it once.
 - With `--skip-turns`, a new kit that passes, and would also pass with every element at 0°, gets 0° for
   each of them. Every other kit keeps all of its rotations, and no kit's parts, number or verdict change.
 - A kit whose errors at 0° are too large to predict would fail unturned, and doesn't refuse the run.

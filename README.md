@@ -81,7 +81,8 @@ not it's built, so give the option on the run that first saves a kit.
 ## Carrying a batch on
 
 `--save` also writes the kits as CSV, with a row for each fitted part. It refuses a file that already
-exists, unless that's the one being resumed.
+exists, unless that's the one being resumed. A run that gives `--save` or `--resume` twice is refused,
+even with the same file.
 
     cp examples/triplet.csv parts.csv
     out/lensmatch examples/triplet.json parts.csv --save kits.csv

@@ -218,7 +218,7 @@ fn run(options: Options) {
 }
 
 fn main() -> u8 {
-  options = cli.read<Options>("lensmatch") catch e { return cli.report(e) }
+  options = cli.read<Options>("lensmatch", reject_repeats: true) catch e { return cli.report(e) }
   run(options) catch failure {
     return io.report(failure.exit_code, "lensmatch: {system.unquoted_line(failure.message)}")
   }
