@@ -921,3 +921,19 @@ test "--skip-turns may be given twice" with scenarios {
     expect finished.exit_code == 0 and finished == run_command(skipping)
   })
 }
+
+const with_remark =
+  "kit,status,tray,serial,rotation,remark\n1,built,front,F1,0,\n1,pass,gap,G1,,tight fit\n"
+
+test "a file with the bench's notes can be resumed, but not replaced" with scenarios {
+  with_two_trays(two_pairs, () => {
+    write_file("kits.csv", with_remark)
+    expect run_command("design parts --resume kits.csv --save {each("", "./")}kits.csv").stderr
+      .ends_with(
+        "kits.csv: saving would erase the notes in column 6 (remark), so save to a new file\n"
+      )
+    expect run_command("design parts --resume kits.csv{each("", " --save next.csv")}")
+      == CommandResult { stdout: one_built_one_new }
+    expect read_file("kits.csv") == with_remark
+  })
+}
