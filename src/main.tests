@@ -1,4 +1,5 @@
 // These tests run the real main, and the real C code, on a simulated machine.
+import csv
 import sim
 import server/scenarios {
   CommandResult, check_all_or_nothing, check_concurrent, read_file, run_command, set_disk_fault,
@@ -935,5 +936,65 @@ test "a file with the bench's notes can be resumed, but not replaced" with scena
     expect run_command("design parts --resume kits.csv{each("", " --save next.csv")}")
       == CommandResult { stdout: one_built_one_new }
     expect read_file("kits.csv") == with_remark
+  })
+}
+
+// What the bench may call a column of its own. A line break keeps a name apart from one of the
+// five.
+table Heading | text: Str  | shown_as: Str {
+  unnamed     | ""         | ""
+  note        | " note"    | " (note)"
+  capital     | "Status"   | " (Status)"
+  broken      | "serial\n" | " (serial)"
+}
+
+table Cell | text: Str     | is_note: Bool {
+  empty    | ""            | false
+  spaces   | " \t\u{a0}\n" | false
+  zero     | "0"           | true
+  words    | " a, \"b\"\n" | true
+}
+
+// The column goes in at position `at`, and has `cell` in one row below the header.
+data OwnColumn { heading: Heading, at: Int, row: Int, cell: Cell } where 0 <= at <= 5, 1 <= row <= 3
+
+test "a save replaces a file exactly when that erases nothing in the bench's own columns" (
+  own: [OwnColumn; 2],
+) with scenarios {
+  // Two columns can't have the same name, though any number may have none.
+  added = if own[0].heading == own[1].heading and own[0].heading is not :unnamed {
+    own[..1]
+  } else {
+    own[..]
+  }
+
+  var rows = csv.rows(kits_file_of("{built_pair} 2,withdrawn,,,"), ','), notes = List<Text>()
+  for earlier, column in added.sorted_by(column => column.at) {
+    at = column.at + earlier
+    for number, edit row in rows {
+      row.insert(at, if number == column.row { column.cell.text } else { "" })
+    }
+
+    rows[0][at] = column.heading.text
+    if column.cell.is_note { notes.push("column {at + 1}{column.heading.shown_as}") }
+  }
+
+  var writer = csv.Writer.for_programs(',')
+  for row in rows { writer.write_row(row) }
+  written = writer.take_text()
+  with_two_trays(two_pairs, () => {
+    write_file("kits.csv", written)
+    finished = run_command(in_place)
+    if notes.is_empty() {
+      expect finished == CommandResult { stdout: one_built_one_new.replace("Kit 2", "Kit 3") }
+      expect read_file("kits.csv") == kits_file_of(
+        "1,built,front,F1,0 1,built,gap,G1, 2,withdrawn,,, 3,pass,front,F2,0 3,pass,gap,G2,"
+      )
+    } else {
+      expect read_file("kits.csv") == written
+      expect finished == refusal(
+        "kits.csv: saving would erase the notes in {notes.join(" and ")}, so save to a new file"
+      )
+    }
   })
 }
