@@ -23,6 +23,7 @@
 12. Skipping turns never costs a passing lens.
 13. A card's errors and verdict are those of the rotations printed on it.
 14. A card gives the angle of every part whose angle affects its prediction.
+15. A save never erases what the bench wrote in its own columns.
 
 In a resumed run, the parts in no carried kit are matched exactly as if they were the whole parts file.
 Rules 4, 7 and 8, and those below about the number of kits, shims and leftovers, cover only those parts.
@@ -87,4 +88,6 @@ Rules 4, 7 and 8, and those below about the number of kits, shims and leftovers,
 - If the disk fails just after the new file has taken its place, the exit code is 3 though the file is
   the new one. It can be resumed as usual.
 - The kits are saved before the cards are printed, so they stay saved if the output is then lost.
-- A saved file has only the five columns, and its lines end in LF.
+- A saved file's lines end in LF.
+- A cell with only spaces of any kind, tabs or line breaks isn't a note. A column with no notes is dropped
+  by a save, along with its name. A refusal gives the number and any name of each column that has notes.

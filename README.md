@@ -135,6 +135,10 @@ other parts are matched as if they were the whole parts file, and the last two c
 New kits are numbered on from the file's highest number. A run without `--save` records nothing, so the
 next run may give its new kits' numbers to other parts: only build from cards that were saved.
 
+**A saved file has only the five columns.** The bench may add its own, and the file can still be resumed. But
+if one has anything but spaces below the header, a run whose `--save` would replace that file is refused.
+Save to a new file instead, which won't have the notes, and resume from that one next time.
+
 Columns, cells and serials are read as in the parts file. A refusal exits with 2, prints no cards and
 saves nothing. If the save fails, or the file that it would replace has changed during the run, the exit
 code is 3 and no cards are printed. Carrying over 100,000 kits takes about 2 s.
@@ -192,6 +196,7 @@ of them fail. The last step's time can grow with the failing kits times the left
   design. New kits all get different numbers, above any in the resumed file.
 - With `--save`, no card is printed until a save has succeeded. That the saved file holds the kits on the
   cards is only tested.
+- A save asks to replace a file only if no notes were found in it. Finding them is only tested.
 
 These proofs start once a file's rows have been decoded, and stop at what one card says. So it's only
 tested that the kits file is read correctly, and that each kit gets just one card, under its own number.

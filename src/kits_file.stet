@@ -1,5 +1,6 @@
 // The CSV file that carries a batch's kits from one run to the next.
 import csv
+import unicode
 import ./batch { MissingColumn, Tray, looks_like_no_part, positions_by_name }
 import ./carry { Carryover, Mark, SavedKit, SavedPart }
 import ./kit { Degrees, KitNumber }
@@ -7,6 +8,7 @@ import ./label { appearance }
 import ./roster { Entry }
 
 const columns: List<Text> = ["kit", "status", "tray", "serial", "rotation"]
+const cell_padding = ascii_set(" \t")
 
 table Status | mark: Mark {
   pass       | :unmarked
@@ -97,6 +99,28 @@ pub fn parse(trays: [Tray], text: Str) -> List<SavedKit> {
   }
 
   intake.kits.values().sorted_by(kit => kit.number)
+}
+
+// The columns beyond the five that have anything but spaces below the header, each as a message
+// would name it. A saved file wouldn't have them.
+pub fn columns_with_notes(text: Str) -> List<Text> {
+  var reader = csv.named_reader(text, ',')
+
+  // A name is trimmed just as it is when a row is decoded.
+  others = List
+    .filled_by(reader.names.size, at => Size(at))
+    .filter(at => not columns.has(reader.names[at].trim_chars(cell_padding)))
+  if others.is_empty() { return [] }
+
+  var used = Set<Size>()
+  while reader.next() {
+    used.extend(others.filter(at => unicode.trim(reader.row[at]) != ""))
+  }
+
+  used.keys().sorted().map(at => {
+    name = unicode.trim(reader.names[at])
+    if name == "" { "column {at + 1}" } else { "column {at + 1} ({name})" }
+  })
 }
 
 // The trays' positions, the kits so far, and the appearance of each serial that has been seen.

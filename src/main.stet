@@ -53,6 +53,13 @@ claim before report.text(entries, carried, comparison) {
   }
 }
 
+// A file is only replaced if it still holds a text in which no notes were found.
+claim before Snapshot.replace_if_unchanged(snapshot, _, _) {
+  any kits_file.columns_with_notes(text) returned found {
+    found.is_empty() and snapshot.bytes == text.bytes
+  }
+}
+
 claim never uses files except [files.read, save]
 claim never uses Stdout except [io.write_stdout, cli.read, cli.report]
 
@@ -129,18 +136,28 @@ fn not_saved(error: io.Error) -> Failure {
 // Where the kits are saved, and the text that they replace, which is none for a new file.
 data Destination { file: cli.File, earlier: Text? }
 
-// Only the file that was resumed may be replaced. This is asked before the search, which is slow.
+// Only the file that was resumed may be replaced, and only if the bench has no notes in it. This is
+// asked before the search, which is slow.
 fn destination_for(file: cli.File, resumed: Resumed?) -> Destination {
   {
     if not io.exists(file.path()) { return Destination { file, earlier: none } }
     if resumed is some(source) and is_same_file(source.file, file) {
+      check_has_no_notes(file, source.text)
       return Destination { file, earlier: source.text }
     }
-  } catch e {
+  } catch io.Error(e) {
     fail not_saved(e)
   }
 
   fail already_exists(file)
+}
+
+fn check_has_no_notes(file: cli.File, text: Str) {
+  columns = kits_file.columns_with_notes(text) catch e { fail bad_input("{file}: {e}") }
+  if columns.is_empty() { return }
+  fail bad_input(
+    "{file}: saving would erase the notes in {columns.join(" and ")}, so save to a new file"
+  )
 }
 
 // The names are compared first, since another run may replace the file between two looks at it.
