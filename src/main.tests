@@ -998,3 +998,15 @@ test "a save replaces a file exactly when that erases nothing in the bench's own
     }
   })
 }
+
+test "a cleared row is skipped, in the parts file and in the kits file" with scenarios {
+  with_two_trays("front,F1,2,\n,,,\nfront,F2,10,\ngap,G1,,-2\ngap,G2,,-9.5\n , ,\"\",\n", () => {
+    write_file(
+      "kits.csv",
+      "kit,status,tray,serial,rotation,remark\n1,built,front,F1,0,\n,,,,,\n1,pass,gap,G1,, \n",
+    )
+    expect run_command(in_place) == CommandResult { stdout: one_built_one_new }
+    expect read_file("kits.csv")
+      == kits_file_of("1,built,front,F1,0 1,built,gap,G1, 2,pass,front,F2,0 2,pass,gap,G2,")
+  })
+}
