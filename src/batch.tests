@@ -1,4 +1,5 @@
 import ./design { Measurement, Sensitivity }
+import ./fixtures { Blank, row_of }
 import ./legacy { Legacy }
 
 const lens = Slot {
@@ -215,4 +216,29 @@ test "a row that makes no sense is refused" {
   expect problem_in("lens,L1,1,1,1,-1,0").contains("must be from 0 to 1000000")
   expect problem_in("lens,L1,1,1,1,1,361").contains("must be from -360 to 360")
   expect parse(singlet, header + "ring,R1,,1") fails csv.ParseError { line: 2, .. }
+}
+
+test "cleared rows change nothing but the lines' numbers" (
+  is_cleared: [Bool; 4],
+  cells: [Blank; 7],
+) {
+  var rows = "", kept = ""
+  for at, cleared in is_cleared {
+    rows.add(if cleared { row_of(cells) } else { "ring,R{at},,1,,,\n" })
+    if not cleared { kept.add("ring,R{at},,1,,,\n") }
+  }
+
+  expect parse(singlet, header + rows).trays == parse(singlet, header + kept).trays
+  expect problem_in(rows + "rign,R9,,1,,,") == "line 6: the design has no tray named rign"
+}
+
+test "a row isn't cleared if it has anything in any cell, or the wrong number of cells" {
+  var cells: List<Text> = List.filled(8, "")
+  cells[each(0..8)] = each("0", "ring", "\u{200b}")
+  expect parse(singlet, header.replace("\n", ",note\n") + cells.join(",")) fails csv.RecordError {
+    line: 2,
+    ..,
+  }
+
+  expect parse(singlet, header + each(" ", ",,,,,", ",,,,,,,")) fails csv.ParseError { line: 2, .. }
 }

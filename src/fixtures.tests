@@ -33,3 +33,14 @@ pub fn batch_of(
 pub fn kit_of(parts: [Size?]) -> Kit {
   Kit { picks: parts.map(entry => entry.map(part => Pick { part })) }
 }
+
+// What a spreadsheet may write for a cell that's been cleared.
+pub table Blank | text: Str {
+  empty         | ""
+  quoted        | "\"\""
+  spaces        | "  "
+  tab           | "\t"
+  no_break      | "\u{a0}"
+}
+
+pub fn row_of(cells: [Blank]) -> Text { cells.map(cell => cell.text).join(",") + "\n" }

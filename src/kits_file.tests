@@ -1,4 +1,4 @@
-import ./fixtures { batch_of, kit_of, tray_of }
+import ./fixtures { Blank, batch_of, kit_of, row_of, tray_of }
 import ./kit { Kit, Pick }
 import ./plan { Plan }
 
@@ -127,4 +127,33 @@ test "a saved kit is carried over, whatever is in its serial and its tray's name
   plan = Plan.judge(batch, [Kit { picks: [Pick { part: 0, rotation: 90 }] }])
   saved = text(roster.of_new(plan), none)
   expect carry.over(batch, parse(batch.trays, saved)).plan.kits == plan.kits
+}
+
+test "cleared rows change nothing but the lines' numbers" (
+  is_cleared: [Bool; 4],
+  cells: [Blank; 5],
+) {
+  var rows = "", kept = ""
+  for at, cleared in is_cleared {
+    row = "{at + 1},built,ring,R{at},\n"
+    rows.add(if cleared { row_of(cells) } else { row })
+    if not cleared { kept.add(row) }
+  }
+
+  expect parsed(header + rows) == parsed(header + kept)
+  expect parsed(header + rows + "9,pass,lens,L1,") fails InvalidRow {
+    line: 6,
+    problem: :no_rotation,
+  }
+}
+
+test "a row isn't cleared if it has anything in any cell, or the wrong number of cells" {
+  var cells: List<Text> = List.filled(6, "")
+  cells[each(0..6)] = each("1", "built", "\u{200b}")
+  expect parsed(header.replace("\n", ",note\n") + cells.join(",")) fails csv.RecordError {
+    line: 2,
+    ..,
+  }
+
+  expect parsed(header + each(" ", ",,,", ",,,,,")) fails csv.ParseError { line: 2, .. }
 }
