@@ -57,6 +57,8 @@ Rules 4, 7 and 8, and those below about the number of kits, shims and leftovers,
 - A parts file needs a header with `tray` and `serial`, even if it lists no parts.
 - Other columns in the parts file are ignored, but no two columns can have the same name. Spaces around
   a cell are ignored too, but can't be outside its quotes. Names and serials are case-sensitive.
+- In either file, a cleared row's cells may have spaces of any kind, tabs or line breaks, but no invisible
+  characters. The row still counts in messages' line numbers.
 - A serial may have any characters, and letters that merely resemble each other are different.
 - Serials that differ only in invisible characters, in the kind or number of spaces between words or
   around them, or in how an accent is encoded are the same serial, so a file can't list both, and a

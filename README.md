@@ -52,7 +52,8 @@ The **parts** are CSV, like examples/triplet.csv, with the columns `tray`, `seri
 `thickness`, `index`, `wedge` and `wedge_angle`. Measurements are deviations from the drawing, in the
 units that the sensitivities assume. The drawing has no shim, so give a shim's whole thickness.
 `wedge_angle` is in degrees clockwise from the part's mark. A cell may be blank, or its column
-missing, only if neither the prediction nor the sorting needs it.
+missing, only if neither the prediction nor the sorting needs it. A row that a spreadsheet has cleared, like
+`,,,,,,`, is skipped if it has as many cells as the header.
 
 A serial may have any characters, and letters that merely resemble each other are different. So A1
 with a Latin A and with a Cyrillic A are two parts, and one part that's listed both ways could go
@@ -139,8 +140,8 @@ next run may give its new kits' numbers to other parts: only build from cards th
 if one has anything but spaces below the header, a run whose `--save` would replace that file is refused.
 Save to a new file instead, which won't have the notes, and resume from that one next time.
 
-Columns, cells and serials are read as in the parts file. A refusal exits with 2, prints no cards and
-saves nothing. If the save fails, or the file that it would replace has changed during the run, the exit
+Columns, cells, cleared rows and serials are read as in the parts file. A refusal exits with 2, prints no
+cards and saves nothing. If the save fails, or the file that it would replace has changed during the run, the exit
 code is 3 and no cards are printed. Carrying over 100,000 kits takes about 2 s.
 
 ## How it works
@@ -186,9 +187,9 @@ of them fail. The last step's time can grow with the failing kits times the left
   are just as the search left them.
 - A blank is refused exactly when the tray is sensitive to that measurement or is sorted on it. A
   wedge's angle is needed exactly when the tray is sensitive to wedge and the wedge isn't zero.
-- If a parts file is accepted, its header names `tray` and `serial`, and no row is skipped. Each row gives
-  one part, in the tray that it names and with every value that it gave. No two parts have exactly the
-  same serial.
+- If a parts file is accepted, its header names `tray` and `serial`, and only rows that were found to be
+  cleared are skipped. Each other row gives one part, in the tray that it names and with every value that
+  it gave. No two parts have exactly the same serial.
 - In a resumed run that isn't refused, each saved kit is either carried over or withdrawn. One marked
   built is carried over, and one marked withdrawn isn't. A carried kit keeps its number, parts and
   rotations, and is predicted from today's files.
@@ -213,8 +214,9 @@ sees that skipping turns changes no kit's verdict, and it's proved to follow tha
 
 **Only tested:**
 - The C code's arithmetic, rounding and sorting, and the glue that hands it the parts.
-- Decoding JSON and CSV, accepting every valid file, keeping the file's order, and telling which
-  serials or trays' names look alike. That's tried with every character in Unicode.
+- Decoding JSON and CSV, accepting every valid file, keeping the file's order, telling which rows are
+  cleared, and refusing an option that's given twice.
+- Telling which serials or trays' names look alike, which is tried with every character in Unicode.
 - That the old pairing makes as many kits as the trays allow, that the search's kits pass the checks,
   and how many lenses it saves.
 - That no card has needless shims, and no leftover part would save a failing kit (see NOTES.md).

@@ -1,5 +1,6 @@
 // A batch is a design together with the measured parts in each of its trays.
 import csv
+import unicode
 import ./design { Design, Number, RotationStep, Slot, Tolerances }
 import ./label { appearance }
 
@@ -136,9 +137,15 @@ pub fn parse(design: Design, text: Str) -> Batch {
     every csv.Reader.decode<Row>(_, _) returned row { holds_row(result.trays, row) }
   }
 
-  // No row is passed over, and no part is made up. The header and the file's end take a call each.
+  // Only a cleared row is passed over, and no part is made up. The header and the file's end take a
+  // call each.
+  claim before is_cleared(cells) {
+    last csv.Reader.next(source) returned true and cells == source.row
+  }
+
   claim if succeeds {
-    csv.Reader.next.calls.size == csv.Reader.decode<Row>.calls.size + 2
+    csv.Reader.next.calls.size == is_cleared.calls.size + 2
+      and csv.Reader.decode<Row>.calls.size == is_cleared.calls.count(call => call.result == false)
   }
 
   claim if succeeds {
@@ -158,6 +165,7 @@ pub fn parse(design: Design, text: Str) -> Batch {
   }
 
   while reader.next() {
+    if is_cleared(reader.row) { continue }
     row = reader.decode<Row>(csv.RecordOptions {
       allow_missing: ["power", "thickness", "index", "wedge", "wedge_angle"],
       trim_cells: true,
@@ -172,6 +180,11 @@ pub fn parse(design: Design, text: Str) -> Batch {
     trays: take intake.trays,
   }
 }
+
+// Whether a row has nothing in it, like the one that a spreadsheet writes for a row that's cleared.
+pub fn is_cleared(cells: [Text]) -> Bool { cells.all(cell => has_only_spaces(cell)) }
+
+pub fn has_only_spaces(cell: Str) -> Bool { unicode.trim(cell) == "" }
 
 spec fn has_column(names: [Text], column: Str) -> Bool {
   any name in names { name.trim() == column }

@@ -1,7 +1,9 @@
 // The CSV file that carries a batch's kits from one run to the next.
 import csv
 import unicode
-import ./batch { MissingColumn, Tray, looks_like_no_part, positions_by_name }
+import ./batch {
+  MissingColumn, Tray, has_only_spaces, is_cleared, looks_like_no_part, positions_by_name,
+}
 import ./carry { Carryover, Mark, SavedKit, SavedPart }
 import ./kit { Degrees, KitNumber }
 import ./label { appearance }
@@ -94,6 +96,7 @@ pub fn parse(trays: [Tray], text: Str) -> List<SavedKit> {
   }
 
   while reader.next() {
+    if is_cleared(reader.row) { continue }
     row = reader.decode<Row>(csv.RecordOptions { trim_cells: true })
     intake.add(row, trays) catch problem { fail InvalidRow { line: reader.line, problem } }
   }
@@ -114,7 +117,7 @@ pub fn columns_with_notes(text: Str) -> List<Text> {
 
   var used = Set<Size>()
   while reader.next() {
-    used.extend(others.filter(at => unicode.trim(reader.row[at]) != ""))
+    used.extend(others.filter(at => not has_only_spaces(reader.row[at])))
   }
 
   used.keys().sorted().map(at => {
