@@ -197,7 +197,8 @@ of them fail. The last step's time can grow with the failing kits times the left
   design. New kits all get different numbers, above any in the resumed file.
 - With `--save`, no card is printed until a save has succeeded. That the saved file holds the kits on the
   cards is only tested.
-- A save asks to replace a file only if no notes were found in it. Finding them is only tested.
+- `--save` replaces a file only if no notes were found in it when it was read. Finding them is only tested,
+  and so is noticing one that's written during the run (see NOTES.md).
 
 These proofs start once a file's rows have been decoded, and stop at what one card says. So it's only
 tested that the kits file is read correctly, and that each kit gets just one card, under its own number.

@@ -170,6 +170,8 @@ fn save(destination: Destination, text: Str) {
     io.save_new returned _ or Snapshot.replace_if_unchanged returned _
   }
 
+  claim never uses files except [files.read, io.save_new, Snapshot.replace_if_unchanged]
+
   path = destination.file.path()
   match destination.earlier {
     // The bench may have marked a kit during the search, and that mark mustn't be lost.
