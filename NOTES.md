@@ -1,9 +1,11 @@
 # Notes
 
 ## Open questions
-- **Should `--skip-turns` reach kits that were already saved?** Its ticket says every passing kit, but a
-  carried kit would then break rule 9 or 10, so it keeps its rotations. An unmarked one may be on the bench
-  with its earlier card. To lose its turns it has to be withdrawn, and its parts matched again.
+- **Is a row's `tray` cell one of the places where trays' names are compared?** It's taken to be, so a cell
+  that differs from the design's name only in invisible characters or spaces names that tray.
+- **Must rule 15 hold while the bench is writing to the file?** A note that's written during a run stops the
+  save, except in the instant before the new file takes the old one's place. Closing that gap would mean
+  never saving in place.
 
 ## Rules that must always hold
 1. Each kit has exactly one part from every required tray.
@@ -67,9 +69,9 @@ Rules 4, 7 and 8, and those below about the number of kits, shims and leftovers,
   control character is invisible, and so is all that Unicode ignores by default, such as direction marks.
 - A card prints a tab, a line break or another control character as �. So two different serials can
   print alike, as when one has a tab where the other has U+0001.
-- A row's tray is found by the rule for serials, in the parts file and in the kits file.
 
 ## Skipping turns
+- `--skip-turns` reaches only new kits, and a carried kit keeps its rotations.
 - Giving `--skip-turns` twice is the same as giving it once.
 - With `--skip-turns`, a new kit that passes, and would also pass with every element at 0°, gets 0° for
   each of them. Every other kit keeps all of its rotations, and no kit's parts, number or verdict change.

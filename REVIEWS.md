@@ -1,5 +1,8 @@
 # Reviews
 
+Each review describes the program as it was then. The bug below, and items 3, 7 and 9, have since been
+mended, and the owner has decided that item 5 stays as it is.
+
 ## 2027-01-09, of bc98abd
 
 One bug was found, and it's a small one. The commands below use the files in examples/.
