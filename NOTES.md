@@ -1,12 +1,5 @@
 # Notes
 
-## Open questions
-- **Is a row's `tray` cell one of the places where trays' names are compared?** It's taken to be, so a cell
-  that differs from the design's name only in invisible characters or spaces names that tray.
-- **Must rule 15 hold while the bench is writing to the file?** A note that's written during a run stops the
-  save, except in the instant before the new file takes the old one's place. Closing that gap would mean
-  never saving in place.
-
 ## Rules that must always hold
 1. Each kit has exactly one part from every required tray.
 2. No part is used twice, whatever invisible characters its serial has.
@@ -25,7 +18,8 @@
 12. Skipping turns never costs a passing lens.
 13. A card's errors and verdict are those of the rotations printed on it.
 14. A card gives the angle of every part whose angle affects its prediction.
-15. A save never erases what the bench wrote in its own columns.
+15. A save never erases what the bench wrote in its own columns, or a mark that it made during the run. The
+    exception is a note or a mark that's written in the instant before the file is replaced, which can be lost.
 
 In a resumed run, the parts in no carried kit are matched exactly as if they were the whole parts file.
 Rules 4, 7 and 8, and those below about the number of kits, shims and leftovers, cover only those parts.
@@ -56,6 +50,7 @@ Rules 4, 7 and 8, and those below about the number of kits, shims and leftovers,
   isn't negative, and its angle is within ±360.
 - A design needs a tray of elements. Its trays' names must look different, by the rule for serials
   below, and can't be invisible or begin or end with a space. An unknown field in it is refused.
+- In either file, a row's `tray` cell is compared like any tray's name.
 - A parts file needs a header with `tray` and `serial`, even if it lists no parts.
 - Other columns in the parts file are ignored, but no two columns can have the same name. Spaces around
   a cell are ignored too, but can't be outside its quotes. Names and serials are case-sensitive.
@@ -88,7 +83,7 @@ Rules 4, 7 and 8, and those below about the number of kits, shims and leftovers,
 - A carried part's serial is printed and saved as today's parts file spells it.
 - `--save` may replace the file that `--resume` read under any name, such as `./kits.csv` or a link.
 - If that file changes during the run, as when the bench marks a kit, it's left alone and the exit code
-  is 3. A change in the instant before the new file takes its place can still be lost.
+  is 3.
 - If the disk fails just after the new file has taken its place, the exit code is 3 though the file is
   the new one. It can be resumed as usual.
 - The kits are saved before the cards are printed, so they stay saved if the output is then lost.

@@ -142,7 +142,8 @@ Save to a new file instead, which won't have the notes, and resume from that one
 
 Columns, cells, cleared rows and serials are read as in the parts file. A refusal exits with 2, prints no
 cards and saves nothing. If the save fails, or the file that it would replace has changed during the run, the exit
-code is 3 and no cards are printed. Carrying over 100,000 kits takes about 2 s.
+code is 3 and no cards are printed. A note or a mark that's written in the instant before the file is
+replaced can still be lost. Carrying over 100,000 kits takes about 2 s.
 
 ## How it works
 
