@@ -1010,3 +1010,107 @@ test "a cleared row is skipped, in the parts file and in the kits file" with sce
       == kits_file_of("1,built,front,F1,0 1,built,gap,G1, 2,pass,front,F2,0 2,pass,gap,G2,")
   })
 }
+
+test "an error is rounded to the nanometer before it's judged" with scenarios {
+  with_two_trays("lens,L1,,8.0006\nlens,L2,,-8.0004\n", () => {
+    write_file(
+      "design",
+      """
+        \{
+          "tolerances": \{ "focus": 8, "lopsidedness": 3 },
+          "rotation_step": 360,
+          "trays": [\{ "name": "lens", "kind": "element", "sensitivity": \{ "thickness": 1 } }]
+        }
+        """,
+    )
+
+    expect run_command("design parts") == CommandResult {
+      stdout: """
+        Kit 1: PASS
+          lens  L2  rotate 0°
+          focus error   -8.000 µm  within ±8.000
+          lopsidedness   0.000 µm  within 3.000
+
+        Kit 2: FAIL
+          lens  L1  rotate 0°
+          focus error   8.001 µm  OUTSIDE ±8.000
+          lopsidedness  0.000 µm  within 3.000
+
+        Old sorted pairing: 1 of 2 lenses pass
+        New matching:       1 of 2 lenses pass
+
+        """,
+    }
+  })
+}
+
+test "a leftover serial with a comma or a quote is quoted" with scenarios {
+  with_two_trays("gap,\"G1, G2\",,1\ngap,\"G\"\"3\",,2\ngap,G4,,0\n", () => {
+    expect run_command("design parts") == CommandResult {
+      stdout: """
+        Left over
+          gap  "G1, G2", "G""3", G4
+
+        Old sorted pairing: 0 of 0 lenses pass
+        New matching:       0 of 0 lenses pass
+
+        """,
+    }
+  })
+}
+
+test "a row's tray is found without its invisible characters, and 007 is kit 7" with scenarios {
+  with_two_trays(two_pairs.replace("front,F2", "fr\u{200b}ont,F2"), () => {
+    write_file("kits.csv", kits_file_of("007,built,front,F1,0 7,pass,\u{202d}gap\u{202c},G1,0"))
+    expect run_command("design parts --resume kits.csv") == CommandResult {
+      stdout: one_built_one_new.replace("Kit 1", "Kit 7").replace("Kit 2", "Kit 8"),
+    }
+  })
+}
+
+test "a wedge needs its angle, and the line's number counts a cleared row" with scenarios {
+  with_wedges("front", 360, "front,F1,0,,,0, ,,,,,, front,F2,0,,,0.5,", () => {
+    expect run_command("design parts")
+      == refusal("parts: line 4: parts in this tray need a value for wedge_angle")
+  })
+}
+
+test "a misspelled sensitivity is refused" with scenarios {
+  with_two_trays(two_pairs, () => {
+    write_file("design", design_of("front gap").replace("thickness", "thikness"))
+    finished = run_command("design parts")
+    expect finished.exit_code == 2 and finished.stdout == ""
+    expect finished.stderr.contains("thikness isn't allowed here")
+  })
+}
+
+test "a kit that's both built and withdrawn is refused, and its file stays" with scenarios {
+  with_two_trays(two_pairs, () => {
+    kits = kits_file_of("1,built,front,F1,0 1,withdrawn,gap,G1,")
+    write_file("kits.csv", kits)
+    expect run_command(in_place)
+      == refusal("kits.csv: line 3: kit 1 is marked both built and withdrawn")
+    expect read_file("kits.csv") == kits
+  })
+}
+
+test "a line break makes a column the bench's own, where spaces don't" with scenarios {
+  with_two_trays(two_pairs, () => {
+    kits =
+      "kit,status,tray, serial ,rotation,\"serial\n\"\n1,built,front,F1,0,L-204\n1,pass,gap,G1,,\n"
+    write_file("kits.csv", kits)
+    expect run_command(in_place) == refusal(
+      "kits.csv: saving would erase the notes in column 6 (serial), so save to a new file"
+    )
+    expect read_file("kits.csv") == kits
+  })
+}
+
+test "the kits can't be saved in a folder that doesn't exist" with scenarios {
+  with_two_trays(two_pairs, () => {
+    finished = run_command("design parts --save missing/kits.csv")
+    expect finished.exit_code == 3 and finished.stdout == ""
+    expect finished.stderr.starts_with("lensmatch: the kits couldn't be saved: missing/kits.csv")
+    expect read_file("missing/kits.csv") is none
+  })
+}
