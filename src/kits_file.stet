@@ -1,12 +1,11 @@
 // The CSV file that carries a batch's kits from one run to the next.
 import csv
 import unicode
-import ./batch {
-  MissingColumn, Tray, has_only_spaces, is_cleared, looks_like_no_part, positions_by_name,
-}
+import ./batch { Tray, positions_by_name }
 import ./carry { Carryover, Mark, SavedKit, SavedPart }
 import ./kit { Degrees, KitNumber }
 import ./label { appearance }
+import ./parts_file { MissingColumn, has_only_spaces, is_cleared, looks_like_no_part }
 import ./roster { Entry }
 
 const columns: List<Text> = ["kit", "status", "tray", "serial", "rotation"]

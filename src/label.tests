@@ -3,6 +3,7 @@ import ./batch { Batch }
 import ./carry
 import ./design { Design }
 import ./kits_file
+import ./parts_file
 
 // Every character that has this Unicode property.
 fn chars_with(property: Str) -> List<Char> {
@@ -59,7 +60,7 @@ fn design_with(names: [Text]) -> Design {
 }
 
 fn batch_with(tray: Text, rows: Str) -> Batch {
-  batch.parse(design_with([tray]), "tray,serial,thickness\n{rows}")
+  parts_file.parse(design_with([tray]), "tray,serial,thickness\n{rows}")
 }
 
 const kits_header = "kit,status,tray,serial,rotation\n"
@@ -69,10 +70,10 @@ test "no file can list one serial or one tray twice, however it's spelled" (
   second: Disguise,
 ) {
   (serial, twin) = (first.of("F", "9"), second.of("F", "9"))
-  expect batch_with("lens", "lens,\"{serial}\",0\nlens,\"{twin}\",0\n") fails batch.InvalidRow {
-    problem: :repeated_serial(_),
-    ..,
-  }
+  expect batch_with(
+    "lens",
+    "lens,\"{serial}\",0\nlens,\"{twin}\",0\n",
+  ) fails parts_file.InvalidRow { problem: :repeated_serial(_), .. }
 
   saved = kits_header + "1,built,lens,\"{serial}\",0\n2,pass,lens,\"{twin}\",0\n"
   expect kits_file.parse(batch_with("lens", "").trays, saved) fails kits_file.InvalidRow {

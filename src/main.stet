@@ -12,6 +12,7 @@ import ./design
 import ./kits_file
 import ./legacy
 import ./matching
+import ./parts_file
 import ./plan { uses_no_serial_twice }
 import ./report
 import ./roster
@@ -23,7 +24,7 @@ claim before io.write_stdout(output) {
     any report.text(_, carried, reported) returned text {
       output == text.bytes
         and identical(reported, comparison)
-        and any batch.parse(_, _) returned parsed {
+        and any parts_file.parse(_, _) returned parsed {
           match carried {
             some(earlier) =>
               identical(earlier.plan.batch, parsed) and identical(earlier.free_parts(), compared)
@@ -89,7 +90,7 @@ fn read_text(file: cli.File) -> Text {
 fn read_batch(options: Options) -> Batch {
   // The batch comes from all that's in the two files, with nothing changed on the way.
   claim before design.parse(text) { read_text(options.design) returned text }
-  claim before batch.parse(given, text) {
+  claim before parts_file.parse(given, text) {
     read_text(options.parts) returned text
       and any design.parse(_) returned parsed { identical(parsed, given) }
   }
@@ -97,7 +98,7 @@ fn read_batch(options: Options) -> Batch {
   design_text = read_text(options.design)
   parts_text = read_text(options.parts)
   lens_design = design.parse(design_text) catch e { fail bad_input("{options.design}: {e}") }
-  batch.parse(lens_design, parts_text) catch e { fail bad_input("{options.parts}: {e}") }
+  parts_file.parse(lens_design, parts_text) catch e { fail bad_input("{options.parts}: {e}") }
 }
 
 fn too_large() -> Failure { bad_input("a kit's errors are too large to predict") }

@@ -1,6 +1,6 @@
 // The text that the command prints.
 import unicode
-import ./batch { Tray, no_part }
+import ./batch { Tray }
 import ./carry { Carryover }
 import ./design { Tolerances }
 import ./kit { Pick, unused_parts }
@@ -93,6 +93,9 @@ fn card_for(plan: Plan, number: Size) -> Card {
     errors: error_rows(plan.predictions[number], plan.batch.tolerances),
   }
 }
+
+// What a card says in place of a serial, for a tray that the kit takes nothing from.
+pub const no_part = "(leave out)"
 
 fn part_row(tray: Tray, entry: Pick?) -> List<Text> {
   claim result == match entry {

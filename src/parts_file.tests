@@ -1,4 +1,4 @@
-import ./design { Measurement, Sensitivity }
+import ./design { Measurement, Sensitivity, Tolerances }
 import ./fixtures { Blank, row_of }
 import ./legacy { Legacy }
 
