@@ -3,9 +3,10 @@ import csv
 import unicode
 import ./batch { Tray, positions_by_name }
 import ./carry { Carryover, Mark, SavedKit, SavedPart }
+import ./csv_file { has_only_spaces }
 import ./kit { Degrees, KitNumber }
 import ./label { appearance }
-import ./parts_file { MissingColumn, has_only_spaces, is_cleared, looks_like_no_part }
+import ./parts_file { looks_like_no_part }
 import ./roster { Entry }
 
 const columns: List<Text> = ["kit", "status", "tray", "serial", "rotation"]
@@ -64,20 +65,16 @@ pub type Problem =
   | second_part(KitNumber, Text)
   | both_marks(KitNumber)
 
-pub data InvalidRow { line: Int, problem: Problem }
-
-pub InvalidRow is Shown {
+pub Problem is Shown {
   fn text(self) -> LogLine {
-    match @problem {
-      :blank_part =>
-        "line {@line}: a row needs a tray and a serial, unless it's like 7,withdrawn,,,"
-      :unknown_tray(name) => "line {@line}: the design has no tray named {name}"
-      :unreadable_serial => "line {@line}: on a card, this serial would look like no part at all"
-      :no_rotation => "line {@line}: an element needs a rotation"
-      :repeated_serial(serial) => "line {@line}: the serial {serial} is listed twice"
-      :second_part(number, tray) =>
-        "line {@line}: kit {number} already has a part from the tray {tray}"
-      :both_marks(number) => "line {@line}: kit {number} is marked both built and withdrawn"
+    match self {
+      :blank_part => "a row needs a tray and a serial, unless it's like 7,withdrawn,,,"
+      :unknown_tray(name) => "the design has no tray named {name}"
+      :unreadable_serial => "on a card, this serial would look like no part at all"
+      :no_rotation => "an element needs a rotation"
+      :repeated_serial(serial) => "the serial {serial} is listed twice"
+      :second_part(number, tray) => "kit {number} already has a part from the tray {tray}"
+      :both_marks(number) => "kit {number} is marked both built and withdrawn"
     }
   }
 }
@@ -89,17 +86,7 @@ Row is csv.Csv
 // Returns the file's kits by rising number. `trays` are today's.
 pub fn parse(trays: [Tray], text: Str) -> List<SavedKit> {
   var intake = Intake { positions: positions_by_name(trays), kits: Map(), labels: Set() }
-  var reader = csv.named_reader(text, ',')
-  for column in columns {
-    if not reader.names.any(name => name.trim() == column) { fail MissingColumn { column } }
-  }
-
-  while reader.next() {
-    if is_cleared(reader.row) { continue }
-    row = reader.decode<Row>(csv.RecordOptions { trim_cells: true })
-    intake.add(row, trays) catch problem { fail InvalidRow { line: reader.line, problem } }
-  }
-
+  csv_file.each_row<Row>(text, columns, optional: [], row => intake.add(row, trays))
   intake.kits.values().sorted_by(kit => kit.number)
 }
 

@@ -1,3 +1,4 @@
+import ./csv_file { InvalidRow, MissingColumn }
 import ./fixtures { Blank, batch_of, kit_of, row_of, tray_of }
 import ./kit { Kit, Pick }
 import ./plan { Plan }

@@ -1,6 +1,7 @@
 import json
 import ./batch { Batch }
 import ./carry
+import ./csv_file { InvalidRow }
 import ./design { Design }
 import ./kits_file
 import ./parts_file
@@ -70,13 +71,13 @@ test "no file can list one serial or one tray twice, however it's spelled" (
   second: Disguise,
 ) {
   (serial, twin) = (first.of("F", "9"), second.of("F", "9"))
-  expect batch_with(
-    "lens",
-    "lens,\"{serial}\",0\nlens,\"{twin}\",0\n",
-  ) fails parts_file.InvalidRow { problem: :repeated_serial(_), .. }
+  expect batch_with("lens", "lens,\"{serial}\",0\nlens,\"{twin}\",0\n") fails InvalidRow {
+    problem: :repeated_serial(_),
+    ..,
+  }
 
   saved = kits_header + "1,built,lens,\"{serial}\",0\n2,pass,lens,\"{twin}\",0\n"
-  expect kits_file.parse(batch_with("lens", "").trays, saved) fails kits_file.InvalidRow {
+  expect kits_file.parse(batch_with("lens", "").trays, saved) fails InvalidRow {
     problem: :repeated_serial(_),
     ..,
   }

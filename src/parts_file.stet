@@ -1,33 +1,24 @@
 // The CSV file that has a row for each measured part.
 import csv
-import unicode
 import ./batch {
   Batch, Direction, Name, Part, Tray, Wedge, are_positions_in, has_unique_serials,
   positions_by_name,
 }
+import ./csv_file
 import ./design { Design, Number, Slot }
 import ./label { appearance }
 import ./report { no_part }
 
 pub type Problem = unknown_tray(Text) | repeated_serial(Text) | unreadable_serial | unmeasured(Text)
-pub data InvalidRow { line: Int, problem: Problem }
 
-pub InvalidRow is Shown {
+pub Problem is Shown {
   fn text(self) -> LogLine {
-    match @problem {
-      :unknown_tray(name) => "line {@line}: the design has no tray named {name}"
-      :repeated_serial(serial) => "line {@line}: the serial {serial} is listed twice"
-      :unreadable_serial => "line {@line}: on a card, this serial would look like no part at all"
-      :unmeasured(column) => "line {@line}: parts in this tray need a value for {column}"
+    match self {
+      :unknown_tray(name) => "the design has no tray named {name}"
+      :repeated_serial(serial) => "the serial {serial} is listed twice"
+      :unreadable_serial => "on a card, this serial would look like no part at all"
+      :unmeasured(column) => "parts in this tray need a value for {column}"
     }
-  }
-}
-
-pub data MissingColumn { column: Text }
-
-pub MissingColumn is Shown {
-  fn text(self) -> LogLine {
-    "the first row must name the columns, and none is named {@column}"
   }
 }
 
@@ -42,6 +33,9 @@ data Row {
 }
 
 Row is csv.Csv
+
+// A file may lack any of these that none of its parts needs.
+const measurement_columns: [Str] = ["power", "thickness", "index", "wedge", "wedge_angle"]
 
 pub fn parse(design: Design, text: Str) -> Batch {
   claim if succeeds { has_unique_serials(result.trays) }
@@ -61,13 +55,14 @@ pub fn parse(design: Design, text: Str) -> Batch {
 
   // Only a cleared row is passed over, and no part is made up. The header and the file's end take a
   // call each.
-  claim before is_cleared(cells) {
+  claim before csv_file.is_cleared(cells) {
     last csv.Reader.next(source) returned true and cells == source.row
   }
 
   claim if succeeds {
-    csv.Reader.next.calls.size == is_cleared.calls.size + 2
-      and csv.Reader.decode<Row>.calls.size == is_cleared.calls.count(call => call.result == false)
+    csv.Reader.next.calls.size == csv_file.is_cleared.calls.size + 2
+      and csv.Reader.decode<Row>.calls.size
+        == csv_file.is_cleared.calls.count(call => call.result == false)
   }
 
   claim if succeeds {
@@ -81,32 +76,14 @@ pub fn parse(design: Design, text: Str) -> Batch {
       and has_slots(result.trays, design.slots)
   }
 
-  var intake = Intake.new(design.slots), reader = csv.named_reader(text, ',')
-  for column in ["tray", "serial"] {
-    if not reader.names.any(name => name.trim() == column) { fail MissingColumn { column } }
-  }
-
-  while reader.next() {
-    if is_cleared(reader.row) { continue }
-    row = reader.decode<Row>(csv.RecordOptions {
-      allow_missing: ["power", "thickness", "index", "wedge", "wedge_angle"],
-      trim_cells: true,
-    })
-
-    intake.add(row) catch problem { fail InvalidRow { line: reader.line, problem } }
-  }
-
+  var intake = Intake.new(design.slots)
+  csv_file.each_row<Row>(text, ["tray", "serial"], measurement_columns, row => intake.add(row))
   Batch {
     tolerances: design.tolerances,
     rotation_step: design.rotation_step,
     trays: take intake.trays,
   }
 }
-
-// Whether a row has nothing in it, like the one that a spreadsheet writes for a row that's cleared.
-pub fn is_cleared(cells: [Text]) -> Bool { cells.all(cell => has_only_spaces(cell)) }
-
-pub fn has_only_spaces(cell: Str) -> Bool { unicode.trim(cell) == "" }
 
 spec fn has_column(names: [Text], column: Str) -> Bool {
   any name in names { name.trim() == column }

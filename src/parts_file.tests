@@ -1,3 +1,4 @@
+import ./csv_file { InvalidRow, MissingColumn }
 import ./design { Measurement, Sensitivity, Tolerances }
 import ./fixtures { Blank, row_of }
 import ./legacy { Legacy }
