@@ -1,6 +1,5 @@
 // A batch is a design together with the measured parts in each of its trays.
 import ./design { Number, RotationStep, Slot, Tolerances }
-import ./label { appearance }
 
 pub type Name = Text where not it.is_blank(), "can't be blank"
 pub type Wedge = F64 where 0.0 <= it <= 1e6, "must be from 0 to 1000000"
@@ -19,19 +18,6 @@ pub data Part {
 
 pub data Tray { slot: Slot, parts: List<Part> }
 pub data Batch { tolerances: Tolerances, rotation_step: RotationStep, trays: List<Tray> }
-
-// Each tray's position, by the appearance of its name.
-pub fn positions_by_name(trays: [Tray]) -> Map<Text, Size> {
-  claim are_positions_in(result, trays)
-
-  var positions = Map<Text, Size>()
-  for at, tray in trays { positions[appearance(tray.slot.name)] = at }
-  positions
-}
-
-pub spec fn are_positions_in(positions: Map<Text, Size>, trays: [Tray]) -> Bool {
-  every name, at in positions { at < trays.size and appearance(trays[at].slot.name) == name }
-}
 
 // The step that a tray's parts are rotated by. A full turn leaves only the rotation 0.
 pub fn Batch.step_for(self, tray: Size) -> RotationStep {

@@ -1,12 +1,11 @@
 // The CSV file that carries a batch's kits from one run to the next.
 import csv
 import unicode
-import ./batch { Tray, positions_by_name }
+import ./batch { Tray }
 import ./carry { Carryover, Mark, SavedKit, SavedPart }
 import ./csv_file { has_only_spaces }
 import ./kit { Degrees, KitNumber }
-import ./label { appearance }
-import ./parts_file { looks_like_no_part }
+import ./register { Register }
 import ./roster { Entry }
 
 const columns: List<Text> = ["kit", "status", "tray", "serial", "rotation"]
@@ -56,23 +55,13 @@ fn rows_for(entry: Entry) -> List<List<Text>> {
   rows
 }
 
-pub type Problem =
-  | blank_part
-  | unknown_tray(Text)
-  | unreadable_serial
-  | no_rotation
-  | repeated_serial(Text)
-  | second_part(KitNumber, Text)
-  | both_marks(KitNumber)
+pub type Problem = blank_part | no_rotation | second_part(KitNumber, Text) | both_marks(KitNumber)
 
 pub Problem is Shown {
   fn text(self) -> LogLine {
     match self {
       :blank_part => "a row needs a tray and a serial, unless it's like 7,withdrawn,,,"
-      :unknown_tray(name) => "the design has no tray named {name}"
-      :unreadable_serial => "on a card, this serial would look like no part at all"
       :no_rotation => "an element needs a rotation"
-      :repeated_serial(serial) => "the serial {serial} is listed twice"
       :second_part(number, tray) => "kit {number} already has a part from the tray {tray}"
       :both_marks(number) => "kit {number} is marked both built and withdrawn"
     }
@@ -85,7 +74,7 @@ Row is csv.Csv
 
 // Returns the file's kits by rising number. `trays` are today's.
 pub fn parse(trays: [Tray], text: Str) -> List<SavedKit> {
-  var intake = Intake { positions: positions_by_name(trays), kits: Map(), labels: Set() }
+  var intake = Intake { register: Register.new(trays), kits: Map() }
   csv_file.each_row<Row>(text, columns, optional: [], row => intake.add(row, trays))
   intake.kits.values().sorted_by(kit => kit.number)
 }
@@ -112,8 +101,8 @@ pub fn columns_with_notes(text: Str) -> List<Text> {
   })
 }
 
-// The trays' positions, the kits so far, and the appearance of each serial that has been seen.
-type Intake { positions: Map<Text, Size>, kits: Map<KitNumber, SavedKit>, labels: Set<Text> }
+// The kits so far.
+type Intake { kits: Map<KitNumber, SavedKit>, register: Register }
 
 fn Intake.add(edit self, row: Row, trays: [Tray]) {
   edit kit = @kits.get_or_insert_by(row.kit, () => SavedKit {
@@ -126,15 +115,12 @@ fn Intake.add(edit self, row: Row, trays: [Tray]) {
   if row.only_withdraws() { return }
 
   if row.tray == "" or row.serial == "" { fail Problem.blank_part }
-  at = @positions.get(appearance(row.tray)) else fail Problem.unknown_tray(row.tray)
+  at = @register.tray_position(row.tray)
   if row.rotation is none and trays[at].slot.kind.can_rotate { fail Problem.no_rotation }
-  label = appearance(row.serial)
-  if looks_like_no_part(label) { fail Problem.unreadable_serial }
-  if @labels.has(label) { fail Problem.repeated_serial(row.serial) }
+  label = @register.add_serial(row.serial)
   if kit.parts[at] is not none { fail Problem.second_part(row.kit, row.tray) }
 
   kit.parts[at] = SavedPart { label, rotation: row.rotation else 0 }
-  @labels.add(label)
 }
 
 // Whether the row is like 7,withdrawn,,,

@@ -1,25 +1,15 @@
 // The CSV file that has a row for each measured part.
 import csv
-import ./batch {
-  Batch, Direction, Name, Part, Tray, Wedge, are_positions_in, has_unique_serials,
-  positions_by_name,
-}
+import ./batch { Batch, Direction, Name, Part, Tray, Wedge, has_unique_serials }
 import ./csv_file
 import ./design { Design, Number, Slot }
 import ./label { appearance }
-import ./report { no_part }
+import ./register { Register, are_positions_in }
 
-pub type Problem = unknown_tray(Text) | repeated_serial(Text) | unreadable_serial | unmeasured(Text)
+pub data Unmeasured { column: Text }
 
-pub Problem is Shown {
-  fn text(self) -> LogLine {
-    match self {
-      :unknown_tray(name) => "the design has no tray named {name}"
-      :repeated_serial(serial) => "the serial {serial} is listed twice"
-      :unreadable_serial => "on a card, this serial would look like no part at all"
-      :unmeasured(column) => "parts in this tray need a value for {column}"
-    }
-  }
+pub Unmeasured is Shown {
+  fn text(self) -> LogLine { "parts in this tray need a value for {@column}" }
 }
 
 data Row {
@@ -105,17 +95,17 @@ spec fn has_slots(trays: [Tray], slots: [Slot]) -> Bool {
   trays.size == slots.size and every at, slot in slots { identical(trays[at].slot, slot) }
 }
 
-// The trays while they're being filled, and the appearance of each serial that has been seen.
-type Intake { trays: List<Tray>, positions: Map<Text, Size>, serials: Set<Text> }
-  claim are_positions_in(@positions, @trays)
+// The trays while they're being filled.
+type Intake { trays: List<Tray>, register: Register }
+  claim are_positions_in(@register.positions, @trays)
   claim has_unique_serials(@trays)
   claim every tray in @trays {
-    every part in tray.parts { @serials.has(appearance(part.serial)) }
+    every part in tray.parts { @register.serials.has(appearance(part.serial)) }
   }
 
 fn Intake.new(slots: [Slot]) -> Intake {
   trays = slots.map(slot => Tray { slot, parts: [] })
-  Intake { positions: positions_by_name(trays), trays, serials: Set() }
+  Intake { register: Register.new(trays), trays }
 }
 
 fn Intake.add(edit self, row: Row) {
@@ -128,17 +118,10 @@ fn Intake.add(edit self, row: Row) {
     if holds_row(old @trays, earlier) { holds_row(@trays, earlier) }
   }
 
-  at = @positions.get(appearance(row.tray)) else fail Problem.unknown_tray(row.tray)
-  edit tray = @trays[at]
-  serial = appearance(row.serial)
-  if looks_like_no_part(serial) { fail Problem.unreadable_serial }
-  if @serials.has(serial) { fail Problem.repeated_serial(row.serial) }
-
+  edit tray = @trays[@register.tray_position(row.tray)]
+  _ = @register.add_serial(row.serial)
   tray.parts.push(row.to_part(tray.slot))
-  @serials.add(serial)
 }
-
-pub fn looks_like_no_part(label: Str) -> Bool { label == "" or label == no_part }
 
 fn Row.to_part(self, slot: Slot) -> Part {
   // A row is refused exactly when it lacks something that the prediction or the sorting depends on.
@@ -147,12 +130,12 @@ fn Row.to_part(self, slot: Slot) -> Part {
   // Whatever was measured is kept, whether or not it's needed.
   claim if succeeds { keeps_every_value(result, self) }
 
-  if @power is none and slot.needs(:power) { fail Problem.unmeasured("power") }
-  if @thickness is none and slot.needs(:thickness) { fail Problem.unmeasured("thickness") }
-  if @index is none and slot.needs(:index) { fail Problem.unmeasured("index") }
-  if @wedge is none and slot.needs(:wedge) { fail Problem.unmeasured("wedge") }
+  if @power is none and slot.needs(:power) { fail Unmeasured { column: "power" } }
+  if @thickness is none and slot.needs(:thickness) { fail Unmeasured { column: "thickness" } }
+  if @index is none and slot.needs(:index) { fail Unmeasured { column: "index" } }
+  if @wedge is none and slot.needs(:wedge) { fail Unmeasured { column: "wedge" } }
   if @wedge_angle is none and slot.sensitivity.wedge != 0.0 and @wedge != 0.0 {
-    fail Problem.unmeasured("wedge_angle")
+    fail Unmeasured { column: "wedge_angle" }
   }
 
   Part {

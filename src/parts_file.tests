@@ -66,7 +66,7 @@ test "a tray that's only sorted on a measurement still needs it, and is sorted b
   expect kits.map(kit => kit.picks[0]?.part) == [1, 2, 0]
   expect parse(sorted_only, rows + "lens,L4,\n") fails InvalidRow {
     line: 5,
-    problem: :unmeasured(sort_by.name),
+    problem: Unmeasured { column: sort_by.name },
   }
 }
 
@@ -104,7 +104,7 @@ test "a blank is refused exactly when its value could change what the old module
       expect old_results(slot, cells) == if_low
     } else {
       cells[column] = ""
-      expect old_results(slot, cells) fails InvalidRow { line: 2, problem: :unmeasured(_) }
+      expect old_results(slot, cells) fails InvalidRow { line: 2, problem: Unmeasured { .. } }
     }
   }
 }
@@ -113,7 +113,7 @@ test "a column can be left out only if no part needs it" {
   expect parse(singlet, "serial,note,tray,thickness\nR1,dusty,ring,3\n").trays[1].parts.size == 1
   expect parse(singlet, "serial,tray,thikness\nR1,ring,3\n") fails InvalidRow {
     line: 2,
-    problem: :unmeasured("thickness"),
+    problem: Unmeasured { column: "thickness" },
   }
 }
 
