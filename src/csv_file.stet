@@ -25,6 +25,8 @@ pub fn each_row<Row: csv.Csv + Owned, Problem>(
   add: fn(Row) fails Problem,
 ) {
   var reader = csv.named_reader(text, ',')
+
+  // This trims line breaks too. Such a name is refused later, when there's a row to decode.
   for column in required {
     if not reader.names.any(name => name.trim() == column) { fail MissingColumn { column } }
   }
@@ -35,6 +37,12 @@ pub fn each_row<Row: csv.Csv + Owned, Problem>(
     add(row) catch problem { fail InvalidRow { line: reader.line, problem } }
   }
 }
+
+const cell_padding = ascii_set(" \t")
+
+// The column that `each_row` reads from under this heading. Decoding trims only spaces and tabs, so
+// a heading of "serial" and a line break isn't the column `serial`.
+pub fn column_name(heading: Str) -> Str { heading.trim_chars(cell_padding) }
 
 // Whether a row has nothing in it, like the one that a spreadsheet writes for a row that's cleared.
 fn is_cleared(cells: [Text]) -> Bool { cells.all(cell => has_only_spaces(cell)) }

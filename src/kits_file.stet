@@ -3,13 +3,12 @@ import csv
 import unicode
 import ./batch { Tray }
 import ./carry { Carryover, Mark, SavedKit, SavedPart }
-import ./csv_file { has_only_spaces }
+import ./csv_file { column_name, has_only_spaces }
 import ./kit { Degrees, KitNumber }
 import ./register { Register }
 import ./roster { Entry }
 
 const columns: List<Text> = ["kit", "status", "tray", "serial", "rotation"]
-const cell_padding = ascii_set(" \t")
 
 table Status | mark: Mark {
   pass       | :unmarked
@@ -83,11 +82,9 @@ pub fn parse(trays: [Tray], text: Str) -> List<SavedKit> {
 // would name it. A saved file wouldn't have them.
 pub fn columns_with_notes(text: Str) -> List<Text> {
   var reader = csv.named_reader(text, ',')
-
-  // A name is trimmed just as it is when a row is decoded.
   others = List
     .filled_by(reader.names.size, at => Size(at))
-    .filter(at => not columns.has(reader.names[at].trim_chars(cell_padding)))
+    .filter(at => not columns.has(column_name(reader.names[at])))
   if others.is_empty() { return [] }
 
   var used = Set<Size>()
@@ -95,10 +92,13 @@ pub fn columns_with_notes(text: Str) -> List<Text> {
     used.extend(others.filter(at => not has_only_spaces(reader.row[at])))
   }
 
-  used.keys().sorted().map(at => {
-    name = unicode.trim(reader.names[at])
-    if name == "" { "column {at + 1}" } else { "column {at + 1} ({name})" }
-  })
+  used.keys().sorted().map(at => describe_column(at, reader.names[at]))
+}
+
+// This is only for a person to read, so unlike `column_name` it trims every kind of space.
+fn describe_column(at: Size, heading: Str) -> Text {
+  name = unicode.trim(heading)
+  if name == "" { "column {at + 1}" } else { "column {at + 1} ({name})" }
 }
 
 // The kits so far.
