@@ -3,7 +3,7 @@ import ./batch { Part }
 import ./design { Kind, Measurement, Sensitivity, Slot }
 import ./kit { Degrees, Pick }
 
-fn tray_of(take parts: List<Part>, sensitivity: Sensitivity) -> Tray {
+fn tray_with(take parts: List<Part>, sensitivity: Sensitivity) -> Tray {
   Tray { slot: Slot { name: "lens", kind: :element, sensitivity }, parts }
 }
 
@@ -13,32 +13,31 @@ fn predict_first(trays: [Tray], rotations: [Degrees]) -> Prediction {
   Legacy.predict(trays, [kit])[0]
 }
 
-fn wedged(wedge: F64, wedge_angle: F64, sensitivity: F64 = 1.0) -> Tray {
-  tray_of([Part { serial: "W", wedge, wedge_angle }], Sensitivity { wedge: sensitivity })
+fn one_wedge(wedge: F64, wedge_angle: F64, sensitivity: F64 = 1.0) -> Tray {
+  tray_with([Part { serial: "W", wedge, wedge_angle }], Sensitivity { wedge: sensitivity })
 }
 
 test "focus errors add up, each weighted by its sensitivity" {
-  front = tray_of([Part { serial: "F", power: 2.0, thickness: -10.0, index: 0.0002 }], Sensitivity {
-    power: 3.0,
-    thickness: 0.25,
-    index: -5000.0,
-  })
+  front = tray_with(
+    [Part { serial: "F", power: 2.0, thickness: -10.0, index: 0.0002 }],
+    Sensitivity { power: 3.0, thickness: 0.25, index: -5000.0 },
+  )
 
-  rear = tray_of([Part { serial: "R", power: -4.0 }], Sensitivity { power: 1.5 })
+  rear = tray_with([Part { serial: "R", power: -4.0 }], Sensitivity { power: 1.5 })
   expect predict_first([front], [0]) == Prediction { focus: 2.5, lopsidedness: 0 }
   expect predict_first([front, rear], [0, 90]) == Prediction { focus: -3.5, lopsidedness: 0 }
 }
 
 test "wedges add up as arrows, which turn with their parts" {
-  trays = [wedged(3.0, 30.0), wedged(2.0, 120.0, sensitivity: 2.0)]
+  trays = [one_wedge(3.0, 30.0), one_wedge(2.0, 120.0, sensitivity: 2.0)]
   expect predict_first(trays, [0, 0]).lopsidedness == 5
   expect predict_first(trays, [90, 0]).lopsidedness == 7
   expect predict_first(trays, [0, 90]).lopsidedness == 1
-  expect predict_first([wedged(3.0, 45.0), wedged(3.0, 45.0, -1.0)], [0, 0]).lopsidedness == 0
+  expect predict_first([one_wedge(3.0, 45.0), one_wedge(3.0, 45.0, -1.0)], [0, 0]).lopsidedness == 0
 }
 
 test "each kit is predicted from its own parts, and a tray that it skips adds nothing" {
-  shims = tray_of(
+  shims = tray_with(
     [Part { serial: "A", thickness: 10.0 }, Part { serial: "B", thickness: 20.0 }],
     Sensitivity { thickness: 1.0 },
   )
@@ -51,18 +50,18 @@ test "each kit is predicted from its own parts, and a tray that it skips adds no
 }
 
 test "a prediction is rounded to the nearest nanometer" {
-  tray = tray_of([Part { serial: "A", power: 0.1, thickness: 0.2 }], Sensitivity {
+  tray = tray_with([Part { serial: "A", power: 0.1, thickness: 0.2 }], Sensitivity {
     power: 1.0,
     thickness: 1.0,
   })
 
   expect predict_first([tray], [0]).focus == 0.3
-  expect predict_first([wedged(1.0004, 0.0)], [0]).lopsidedness == 1
-  expect predict_first([wedged(1.0006, 0.0)], [0]).lopsidedness == 1.001
+  expect predict_first([one_wedge(1.0004, 0.0)], [0]).lopsidedness == 1
+  expect predict_first([one_wedge(1.0006, 0.0)], [0]).lopsidedness == 1.001
 }
 
 test "an error that's too large to hold is reported" {
-  trays = List.filled(10_000, wedged(1e6, 0.0, sensitivity: 1e6))
+  trays = List.filled(10_000, one_wedge(1e6, 0.0, sensitivity: 1e6))
   expect predict_first(trays, List.filled(trays.size, Degrees(0))) fails Overflow {}
 }
 
