@@ -1,8 +1,8 @@
-import json
 import ./batch { Batch }
 import ./carry
 import ./csv_file { InvalidRow }
 import ./design { Design }
+import ./fixtures { design_json, tray_json }
 import ./kits_file
 import ./parts_file
 
@@ -52,12 +52,7 @@ fn Disguise.of(self, first: Str, second: Str) -> Text {
 }
 
 fn design_with(names: [Text]) -> Design {
-  trays = names.map(name => {
-    "\{ \"name\": {json.encode(name)}, \"kind\": \"element\", \"sensitivity\": \{} }"
-  })
-
-  limits = `"tolerances": { "focus": 1, "lopsidedness": 1 }, "rotation_step": 1`
-  design.parse("\{ {limits}, \"trays\": [{trays.join(",")}] }")
+  design.parse(design_json(names.map(name => tray_json(name, :element, `{}`)), rotation_step: 1))
 }
 
 fn batch_with(tray: Text, rows: Str) -> Batch {

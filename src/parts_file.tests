@@ -1,6 +1,6 @@
 import ./csv_file { InvalidRow, MissingColumn }
 import ./design { Measurement, Sensitivity, Tolerances }
-import ./fixtures { Blank, row_of }
+import ./fixtures { Blank, design_json, row_of, tray_json }
 import ./legacy { Legacy }
 
 const lens = Slot {
@@ -196,11 +196,9 @@ test "each tray of an accepted design gets its own rows, and has its own label" 
   names = spellings.map(glyphs => glyphs.map(glyph => glyph.text).join(""))
   labels =
     spellings.map(glyphs => glyphs.map(glyph => glyph.looks_like).join("").words().list().join(" "))
-  trays =
-    names.map(name => `{ "name": "?", "kind": "element", "sensitivity": {} }`.replace("?", name))
-  text = `{ "tolerances": { "focus": 1, "lopsidedness": 1 }, "rotation_step": 1, "trays": [?] }`
+  text = design_json(names.map(name => tray_json(name, :element, `{}`)), rotation_step: 1)
   has_clear_labels = labels[0] != labels[1] and not labels.has("")
-  accepted = design.parse(text.replace("?", trays.join(","))) catch _ {
+  accepted = design.parse(text) catch _ {
     expect not has_clear_labels or names.any(name => name.starts_with(" ") or name.ends_with(" "))
     return
   }
