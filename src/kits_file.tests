@@ -66,9 +66,8 @@ test "the header needs every column, even if there are no rows" {
   }
 }
 
-// The rows are separated by spaces.
 fn problem_in(rows: Str) -> Text {
-  _ = parsed(header + rows.replace(" ", "\n")) catch e { return "{e}" }
+  _ = parsed(header + rows) catch e { return "{e}" }
   "no problem"
 }
 
@@ -79,7 +78,7 @@ test "a cell that makes no sense is refused by its column and line" {
     ("rotation", "1,pass,{each("lens", "ring")},L1,{each("360", "-90", "0.5", "left")}"),
   )
 
-  problem = problem_in("2,pass,ring,R2, {row}")
+  problem = problem_in("2,pass,ring,R2,\n{row}")
   expect problem.starts_with(column) and problem.contains("line 3")
 }
 
@@ -90,14 +89,14 @@ test "only a row like 7,withdrawn,,, may lack a tray or a serial" {
 }
 
 test problem_in {
-  "1,pass,Lens,L1,0"                               => "line 2: the design has no tray named Lens"
-  "1,withdrawn,lens,L1,"                           => "line 2: an element needs a rotation"
-  "1,pass,ring,\u{200b},"                          => "line 2: on a card, this serial would look like no part at all"
-  "1,withdrawn,ring,A, 2,pass,lens,A,0"            => "line 3: the serial A is listed twice"
-  "1,pass,ring,A, 01,pass,ring,B,"                 => "line 3: kit 1 already has a part from the tray ring"
-  "1,built,ring,A, 1,withdrawn,,,"                 => "line 3: kit 1 is marked both built and withdrawn"
-  "1,withdrawn,ring,A, 1,built,lens,B,0"           => "line 3: kit 1 is marked both built and withdrawn"
-  "1,withdrawn,,, 1,withdrawn,,, 1,pass,ring,A,90" => "no problem"
+  "1,pass,Lens,L1,0"                                 => "line 2: the design has no tray named Lens"
+  "1,withdrawn,lens,L1,"                             => "line 2: an element needs a rotation"
+  "1,pass,ring,\u{200b},"                            => "line 2: on a card, this serial would look like no part at all"
+  "1,withdrawn,ring,A,\n2,pass,lens,A,0"             => "line 3: the serial A is listed twice"
+  "1,pass,ring,A,\n01,pass,ring,B,"                  => "line 3: kit 1 already has a part from the tray ring"
+  "1,built,ring,A,\n1,withdrawn,,,"                  => "line 3: kit 1 is marked both built and withdrawn"
+  "1,withdrawn,ring,A,\n1,built,lens,B,0"            => "line 3: kit 1 is marked both built and withdrawn"
+  "1,withdrawn,,,\n1,withdrawn,,,\n1,pass,ring,A,90" => "no problem"
 }
 
 test "two serials that look the same are one serial" {

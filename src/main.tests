@@ -5,31 +5,32 @@ import server/scenarios {
   CommandResult, check_all_or_nothing, check_concurrent, read_file, run_command, set_disk_fault,
   start_command, write_file,
 }
+import ./fixtures { design_json, tray_json }
+import ./samples {
+  day_1, day_1_report, front, gap, kit_1, kit_2, kits_csv, one_built_one_new, parts_csv, rear, shim,
+  three_trays, two_pairs, two_trays, wedged_front, wedged_gap, wedged_rear,
+}
 
-const doublet = """
-  \{
-    "tolerances": \{ "focus": 1, "lopsidedness": 1 },
-    "rotation_step": 90,
-    "trays": [
-      \{ "name": "front", "kind": "element", "sensitivity": \{ "thickness": 1, "wedge": 1 } },
-      \{ "name": "rear", "kind": "element", "sensitivity": \{ "thickness": 1, "wedge": 1 } }
-    ]
-  }
-  """
-
-const header = "tray,serial,thickness,wedge,wedge_angle\n"
-
-fn with_parts(rows: Str, scene: fn()) {
-  parts = header + rows
-  scenarios.run(main, autostart: false, files: [("design", doublet), ("parts", parts)], scene)
+// Runs `scene` where the files `design` and `parts` have these texts.
+fn with_files(design: Str, parts: Str, scene: fn()) {
+  scenarios.run(main, autostart: false, files: [("design", design), ("parts", parts)], scene)
 }
 
 fn refusal(message: Str) -> CommandResult {
   CommandResult { exit_code: 2, stderr: "lensmatch: {message}\n" }
 }
 
+const doublet_trays: List<Text> = [
+  tray_json("front", :element, `{ "thickness": 1, "wedge": 1 }`),
+  tray_json("rear", :element, `{ "thickness": 1, "wedge": 1 }`),
+]
+
+const doublet = design_json(doublet_trays, rotation_step: 90)
+
 test "it prints the cards, the leftovers and both counts" with scenarios {
-  with_parts("front,F1,2,0,0\nrear,R1,-7,0,0\nrear,R2,-2,0,0\n", () => {
+  parts =
+    parts_csv("thickness,wedge,wedge_angle", ["front,F1,2,0,0", "rear,R1,-7,0,0", "rear,R2,-2,0,0"])
+  with_files(doublet, parts, () => {
     expect run_command("design parts") == CommandResult {
       stdout: """
         Kit 1: PASS
@@ -50,7 +51,8 @@ test "it prints the cards, the leftovers and both counts" with scenarios {
 }
 
 test "an empty required tray makes no kits" with scenarios {
-  with_parts("front,F1,2,0,0\n", () => {
+  parts = parts_csv("thickness,wedge,wedge_angle", ["front,F1,2,0,0"])
+  with_files(doublet, parts, () => {
     expect run_command("design parts") == CommandResult {
       stdout: "Left over\n  front  F1\n\nOld sorted pairing: 0 of 0 lenses pass\n"
         + "New matching:       0 of 0 lenses pass\n",
@@ -59,17 +61,19 @@ test "an empty required tray makes no kits" with scenarios {
 }
 
 test "bad input prints no cards, and the message names the file" with scenarios {
-  with_parts("front,F1,2,0,0\nrear,F1,2,0,0\n", () => {
+  parts = parts_csv("thickness,wedge,wedge_angle", ["front,F1,2,0,0", "rear,F1,2,0,0"])
+  with_files(doublet, parts, () => {
     expect run_command("design parts") == refusal("parts: line 3: the serial F1 is listed twice")
     expect run_command("design missing") == refusal("missing: no such file or folder")
-    write_file("design", doublet.replace("90", "7"))
+    write_file("design", design_json(doublet_trays, rotation_step: 7))
     expect run_command("design parts") == refusal(`design: "rotation_step": must divide 360`)
     expect run_command("design").exit_code == 2
   })
 }
 
 test "a file with no header isn't taken for an empty batch" with scenarios {
-  with_parts("", () => {
+  parts = parts_csv("thickness,wedge,wedge_angle", [])
+  with_files(doublet, parts, () => {
     expect run_command("design parts").exit_code == 0
     for text in ["", "\n", "front,F1,2,1,90\n", "export failed\n"] {
       write_file("parts", text)
@@ -80,240 +84,208 @@ test "a file with no header isn't taken for an empty batch" with scenarios {
 }
 
 test "an error that's too large to predict prints no cards" with scenarios {
-  with_parts("", () => {
-    names = List.filled_by(10_000, at => "t{at}")
-    trays = names.map(name => {
-      `{ "name": "NAME", "kind": "element", "sensitivity": { "thickness": 1e6 } },`.replace(
-        "NAME",
-        name,
-      )
-    })
-
-    write_file("design", doublet.replace(`"trays": [`, `"trays": [` + trays.join("")))
-    rows = names.map(name => "{name},{name},1e6,,\n").join("")
-    write_file("parts", header + rows + "front,F1,2,0,0\nrear,R1,-2,0,0\n")
+  names = List.filled_by(10_000, at => "t{at}")
+  trays = names.map(name => tray_json(name, :element, `{ "thickness": 1e6 }`))
+  rows = names.map(name => "{name},{name},1e6,,") + ["front,F1,2,0,0", "rear,R1,-2,0,0"]
+  parts = parts_csv("thickness,wedge,wedge_angle", rows)
+  with_files(design_json(trays + doublet_trays, rotation_step: 90), parts, () => {
     expect run_command("design parts") == refusal("a kit's errors are too large to predict")
   })
 }
 
 test "output that's lost is reported" with scenarios {
-  with_parts("front,F1,2,0,0\n", () => {
+  parts = parts_csv("thickness,wedge,wedge_angle", ["front,F1,2,0,0"])
+  with_files(doublet, parts, () => {
     process = start_command("design parts")
     process.close_output()
     expect process.wait_for_exit(1m) == 3
   })
 }
 
-fn tray_named(name: Str) -> Text {
-  fields = match name {
-    "front" | "rear" => `"kind": "element", "sort_by": "power", "sensitivity": { "power": 1 }`
-    "gap" => `"kind": "spacer", "sensitivity": { "thickness": 1 }`
-    else => `"kind": "shim", "sensitivity": { "thickness": -1 }`
-  }
+const foil = tray_json("foil", :shim, `{ "thickness": -1 }`)
 
-  "\{ \"name\": \"{name}\", {fields} }"
-}
+test "shims in the middle of the barrel don't cost a lens" with scenarios {
+  parts = parts_csv("power,thickness", [
+    "front,F1,3,", "shim,S1,,2", "shim,S2,,8", "gap,G1,,8", "gap,G2,,-3", "gap,G3,,0",
+    "rear,R1,-7,", "rear,R2,-4,",
+  ])
+  with_files(design_json([front, shim, gap, rear]), parts, () => {
+    expect run_command("design parts") == CommandResult {
+      stdout: """
+        Kit 1: PASS
+          front  F1           rotate 0°
+          shim   (leave out)
+          gap    G3
+          rear   R2           rotate 0°
+          focus error   -1.000 µm  within ±1.000
+          lopsidedness   0.000 µm  within 1.000
 
-// The trays' names are separated by spaces. Both tolerances are 1.
-fn design_of(names: Str) -> Text {
-  trays = names.words().map(name => tray_named(name)).join(", ")
-  limits = `"tolerances": { "focus": 1, "lopsidedness": 1 }, "rotation_step": 360`
-  "\{ {limits}, \"trays\": [{trays}] }"
-}
+        Left over
+          shim  S1, S2
+          gap   G1, G2
+          rear  R1
 
-// The rows are separated by spaces.
-fn parts_file(rows: Str) -> Text { "tray,serial,power,thickness\n" + rows.replace(" ", "\n") }
+        Old sorted pairing: 0 of 1 lenses pass
+        New matching:       1 of 1 lenses pass
 
-fn expect_report(names: Str, rows: Str, take stdout: Text) {
-  lens = design_of(names)
-  parts = parts_file(rows)
-  scenarios.run(main, autostart: false, files: [("design", lens), ("parts", parts)], () => {
-    expect run_command("design parts") == CommandResult { stdout }
+        """,
+    }
   })
 }
 
-test "shims in the middle of the barrel don't cost a lens" with scenarios {
-  rows = "front,F1,3, shim,S1,,2 shim,S2,,8 gap,G1,,8 gap,G2,,-3 gap,G3,,0 rear,R1,-7, rear,R2,-4,"
-  expect_report("front shim gap rear", rows, """
-    Kit 1: PASS
-      front  F1           rotate 0°
-      shim   (leave out)
-      gap    G3
-      rear   R2           rotate 0°
-      focus error   -1.000 µm  within ±1.000
-      lopsidedness   0.000 µm  within 1.000
-
-    Left over
-      shim  S1, S2
-      gap   G1, G2
-      rear  R1
-
-    Old sorted pairing: 0 of 1 lenses pass
-    New matching:       1 of 1 lenses pass
-
-    """)
-}
-
 test "a shim at the top of the barrel doesn't cost a lens" with scenarios {
-  rows =
-    "shim,S1,,6 front,F1,-1, front,F2,9, front,F3,4, gap,G1,,-8 gap,G2,,8 gap,G3,,4 rear,R1,-9,"
-  expect_report("shim front gap rear", rows, """
-    Kit 1: PASS
-      shim   (leave out)
-      front  F3           rotate 0°
-      gap    G3
-      rear   R1           rotate 0°
-      focus error   -1.000 µm  within ±1.000
-      lopsidedness   0.000 µm  within 1.000
+  parts = parts_csv("power,thickness", [
+    "shim,S1,,6", "front,F1,-1,", "front,F2,9,", "front,F3,4,", "gap,G1,,-8", "gap,G2,,8",
+    "gap,G3,,4", "rear,R1,-9,",
+  ])
+  with_files(design_json([shim, front, gap, rear]), parts, () => {
+    expect run_command("design parts") == CommandResult {
+      stdout: """
+        Kit 1: PASS
+          shim   (leave out)
+          front  F3           rotate 0°
+          gap    G3
+          rear   R1           rotate 0°
+          focus error   -1.000 µm  within ±1.000
+          lopsidedness   0.000 µm  within 1.000
 
-    Left over
-      shim   S1
-      front  F1, F2
-      gap    G1, G2
+        Left over
+          shim   S1
+          front  F1, F2
+          gap    G1, G2
 
-    Old sorted pairing: 0 of 1 lenses pass
-    New matching:       1 of 1 lenses pass
+        Old sorted pairing: 0 of 1 lenses pass
+        New matching:       1 of 1 lenses pass
 
-    """)
+        """,
+    }
+  })
 }
 
 test "a shim saves the lens that needs it" with scenarios {
-  rows = "shim,S1,,4 shim,S2,,10 front,F1,7, front,F2,30, gap,G1,,3 gap,G2,,20"
-  expect_report("shim front gap", rows, """
-    Kit 1: PASS
-      shim   S2
-      front  F1  rotate 0°
-      gap    G1
-      focus error   0.000 µm  within ±1.000
-      lopsidedness  0.000 µm  within 1.000
+  parts = parts_csv("power,thickness", [
+    "shim,S1,,4", "shim,S2,,10", "front,F1,7,", "front,F2,30,", "gap,G1,,3", "gap,G2,,20",
+  ])
+  with_files(design_json([shim, front, gap]), parts, () => {
+    expect run_command("design parts") == CommandResult {
+      stdout: """
+        Kit 1: PASS
+          shim   S2
+          front  F1  rotate 0°
+          gap    G1
+          focus error   0.000 µm  within ±1.000
+          lopsidedness  0.000 µm  within 1.000
 
-    Kit 2: FAIL
-      shim   (leave out)
-      front  F2           rotate 0°
-      gap    G2
-      focus error   50.000 µm  OUTSIDE ±1.000
-      lopsidedness   0.000 µm  within 1.000
+        Kit 2: FAIL
+          shim   (leave out)
+          front  F2           rotate 0°
+          gap    G2
+          focus error   50.000 µm  OUTSIDE ±1.000
+          lopsidedness   0.000 µm  within 1.000
 
-    Left over
-      shim  S1
+        Left over
+          shim  S1
 
-    Old sorted pairing: 0 of 2 lenses pass
-    New matching:       1 of 2 lenses pass
+        Old sorted pairing: 0 of 2 lenses pass
+        New matching:       1 of 2 lenses pass
 
-    """)
+        """,
+    }
+  })
 }
 
 test "shims from two trays save a lens together" with scenarios {
-  rows = "shim,S1,,5 front,F1,12, gap,G1,,0 foil,T1,,7"
-  expect_report("shim front gap foil", rows, """
-    Kit 1: PASS
-      shim   S1
-      front  F1  rotate 0°
-      gap    G1
-      foil   T1
-      focus error   0.000 µm  within ±1.000
-      lopsidedness  0.000 µm  within 1.000
+  parts = parts_csv("power,thickness", ["shim,S1,,5", "front,F1,12,", "gap,G1,,0", "foil,T1,,7"])
+  with_files(design_json([shim, front, gap, foil]), parts, () => {
+    expect run_command("design parts") == CommandResult {
+      stdout: """
+        Kit 1: PASS
+          shim   S1
+          front  F1  rotate 0°
+          gap    G1
+          foil   T1
+          focus error   0.000 µm  within ±1.000
+          lopsidedness  0.000 µm  within 1.000
 
-    Old sorted pairing: 0 of 1 lenses pass
-    New matching:       1 of 1 lenses pass
+        Old sorted pairing: 0 of 1 lenses pass
+        New matching:       1 of 1 lenses pass
 
-    """)
+        """,
+    }
+  })
 }
 
 test "a lens that other parts can save gets no shim" with scenarios {
-  rows = "front,F1,5, shim,S1,,4 gap,G1,,-4 gap,G2,,-7 rear,R1,-5, rear,R2,2,"
-  expect_report("front shim gap rear", rows, """
-    Kit 1: PASS
-      front  F1           rotate 0°
-      shim   (leave out)
-      gap    G2
-      rear   R2           rotate 0°
-      focus error   0.000 µm  within ±1.000
-      lopsidedness  0.000 µm  within 1.000
+  parts = parts_csv("power,thickness", [
+    "front,F1,5,", "shim,S1,,4", "gap,G1,,-4", "gap,G2,,-7", "rear,R1,-5,", "rear,R2,2,",
+  ])
+  with_files(design_json([front, shim, gap, rear]), parts, () => {
+    expect run_command("design parts") == CommandResult {
+      stdout: """
+        Kit 1: PASS
+          front  F1           rotate 0°
+          shim   (leave out)
+          gap    G2
+          rear   R2           rotate 0°
+          focus error   0.000 µm  within ±1.000
+          lopsidedness  0.000 µm  within 1.000
 
-    Left over
-      shim  S1
-      gap   G1
-      rear  R1
+        Left over
+          shim  S1
+          gap   G1
+          rear  R1
 
-    Old sorted pairing: 0 of 1 lenses pass
-    New matching:       1 of 1 lenses pass
+        Old sorted pairing: 0 of 1 lenses pass
+        New matching:       1 of 1 lenses pass
 
-    """)
+        """,
+    }
+  })
 }
 
 test "a shim isn't fitted just to make a different lens pass" with scenarios {
-  rows = "front,F1,0, front,F2,3, gap,G1,,0 gap,G2,,3 shim,S1,,3 shim,S2,,13"
-  expect_report("front gap shim", rows, """
-    Kit 1: PASS
-      front  F1           rotate 0°
-      gap    G1
-      shim   (leave out)
-      focus error   0.000 µm  within ±1.000
-      lopsidedness  0.000 µm  within 1.000
+  parts = parts_csv("power,thickness", [
+    "front,F1,0,", "front,F2,3,", "gap,G1,,0", "gap,G2,,3", "shim,S1,,3", "shim,S2,,13",
+  ])
+  with_files(design_json([front, gap, shim]), parts, () => {
+    expect run_command("design parts") == CommandResult {
+      stdout: """
+        Kit 1: PASS
+          front  F1           rotate 0°
+          gap    G1
+          shim   (leave out)
+          focus error   0.000 µm  within ±1.000
+          lopsidedness  0.000 µm  within 1.000
 
-    Kit 2: FAIL
-      front  F2           rotate 0°
-      gap    G2
-      shim   (leave out)
-      focus error   6.000 µm  OUTSIDE ±1.000
-      lopsidedness  0.000 µm  within 1.000
+        Kit 2: FAIL
+          front  F2           rotate 0°
+          gap    G2
+          shim   (leave out)
+          focus error   6.000 µm  OUTSIDE ±1.000
+          lopsidedness  0.000 µm  within 1.000
 
-    Left over
-      shim  S1, S2
+        Left over
+          shim  S1, S2
 
-    Old sorted pairing: 1 of 2 lenses pass
-    New matching:       1 of 2 lenses pass
+        Old sorted pairing: 1 of 2 lenses pass
+        New matching:       1 of 2 lenses pass
 
-    """)
+        """,
+    }
+  })
 }
-
-// The design has a front, a gap and a rear. The rows are separated by spaces, and follow a header.
-fn with_three_trays(rows: Str, scene: fn()) {
-  lens = design_of("front gap rear")
-  parts = parts_file(rows)
-  scenarios.run(main, autostart: false, files: [("design", lens), ("parts", parts)], scene)
-}
-
-fn kits_file_of(rows: Str) -> Text {
-  "kit,status,tray,serial,rotation\n" + rows.words().map(row => "{row}\n").join("")
-}
-
-const day_1 = "front,F1,2, front,F2,50, gap,G1,,1 gap,G2,,20 rear,R1,-3, rear,R2,9,"
-const kit_1 = "1,pass,front,F1,0 1,pass,gap,G1, 1,pass,rear,R1,0"
-const kit_2 = "2,fail,front,F2,0 2,fail,gap,G2, 2,fail,rear,R2,0"
-
-const day_1_report = """
-  Kit 1: PASS
-    front  F1  rotate 0°
-    gap    G1
-    rear   R1  rotate 0°
-    focus error   0.000 µm  within ±1.000
-    lopsidedness  0.000 µm  within 1.000
-
-  Kit 2: FAIL
-    front  F2  rotate 0°
-    gap    G2
-    rear   R2  rotate 0°
-    focus error   79.000 µm  OUTSIDE ±1.000
-    lopsidedness   0.000 µm  within 1.000
-
-  Old sorted pairing: 1 of 2 lenses pass
-  New matching:       1 of 2 lenses pass
-
-  """
 
 test "--save writes the kits, and prints the same cards" with scenarios {
-  with_three_trays(day_1, () => {
+  with_files(three_trays, day_1, () => {
     expect run_command("design parts") == CommandResult { stdout: day_1_report }
     expect run_command("design parts --save kits.csv") == CommandResult { stdout: day_1_report }
-    expect read_file("kits.csv") == kits_file_of("{kit_1} {kit_2}")
+    expect read_file("kits.csv") == kits_csv(kit_1 + kit_2)
   })
 }
 
 test "--save doesn't replace a file" with scenarios {
-  with_three_trays(day_1, () => {
-    write_file("kits.csv", kits_file_of(kit_1.replace("pass", "built")))
+  with_files(three_trays, day_1, () => {
+    write_file("kits.csv", kits_csv(kit_1).replace("pass", "built"))
     for name in ["kits.csv", "parts", "design"] {
       contents = read_file(name)
       expect run_command("design parts --save {name}") == refusal("{name}: it already exists")
@@ -327,7 +299,7 @@ test "--save doesn't replace a file" with scenarios {
 }
 
 test "if the kits can't be saved, no cards are printed" with scenarios {
-  with_three_trays(day_1, () => {
+  with_files(three_trays, day_1, () => {
     set_disk_fault(:full)
     finished = run_command("design parts --save kits.csv")
     expect finished.exit_code == 3 and finished.stdout == ""
@@ -337,34 +309,24 @@ test "if the kits can't be saved, no cards are printed" with scenarios {
 }
 
 test "of two runs that save under one new name, only one succeeds" with scenarios {
-  with_three_trays(day_1, () => {
-    write_file("other", parts_file(day_1.replace("F", "E")))
+  with_files(three_trays, day_1, () => {
+    write_file("other", day_1.replace("F", "E"))
     check_concurrent("design parts --save kits.csv", "design other --save kits.csv")
   })
 }
 
 test "a built kit goes on though it fails, and a kept kit keeps its shim" with scenarios {
-  lens = design_of("front gap rear shim")
-    .replace("360", "90")
-    .replace(`"power": 1`, `"power": 1, "wedge": 1`)
-  parts = """
-    tray,serial,power,thickness,index,wedge,wedge_angle
-    front,F1,4,,,2,0
-    front,F2,0,,,3,90
-    gap,G1,,0,,,
-    gap,G2,,0.5,,,
-    gap,G3,,-3,,,
-    rear,R1,-1,,,2,90
-    rear,R2,0,,,3,0
-    shim,S1,,1,,,
-    shim,S2,,3,,,
-    """
+  lens = design_json([wedged_front, gap, wedged_rear, shim], rotation_step: 90)
+  parts = parts_csv("power,thickness,index,wedge,wedge_angle", [
+    "front,F1,4,,,2,0", "front,F2,0,,,3,90", "gap,G1,,0,,,", "gap,G2,,0.5,,,", "gap,G3,,-3,,,",
+    "rear,R1,-1,,,2,90", "rear,R2,0,,,3,0", "shim,S1,,1,,,", "shim,S2,,3,,,",
+  ])
 
-  scenarios.run(main, autostart: false, files: [("design", lens), ("parts", parts)], () => {
-    write_file("kits.csv", kits_file_of("""
-      9,pass,rear,R2,270 4,pass,front,F1,0 4,built,gap,G1, 9,pass,shim,S1,
-      9,pass,front,F2,0 4,pass,rear,R1,90 9,pass,gap,G2,
-      """))
+  with_files(lens, parts, () => {
+    write_file("kits.csv", kits_csv([
+      "9,pass,rear,R2,270", "4,pass,front,F1,0", "4,built,gap,G1,", "9,pass,shim,S1,",
+      "9,pass,front,F2,0", "4,pass,rear,R1,90", "9,pass,gap,G2,",
+    ]))
 
     expect run_command("design parts --resume kits.csv --save next.csv") == CommandResult {
       stdout: """
@@ -395,23 +357,24 @@ test "a built kit goes on though it fails, and a kept kit keeps its shim" with s
         """,
     }
 
-    expect read_file("next.csv") == kits_file_of("""
-      4,built,front,F1,0 4,built,gap,G1, 4,built,rear,R1,90
-      9,pass,front,F2,0 9,pass,gap,G2, 9,pass,rear,R2,270 9,pass,shim,S1,
-      """)
+    expect read_file("next.csv") == kits_csv([
+      "4,built,front,F1,0", "4,built,gap,G1,", "4,built,rear,R1,90", "9,pass,front,F2,0",
+      "9,pass,gap,G2,", "9,pass,rear,R2,270", "9,pass,shim,S1,",
+    ])
   })
 }
 
 test "withdrawn kits free their parts, but not their numbers" with scenarios {
-  rows = "front,F1,0, front,F2,10, front,F3,100, gap,G1,,0 gap,G2,,5 gap,G3,,40 "
-    + "rear,R1,0.5, rear,R2,-60, rear,R3,-105,"
-  with_three_trays(rows, () => {
-    write_file("kits.csv", kits_file_of("""
-      2,pass,front,F2,0 2,pass,gap,G2, 2,pass,rear,R2,0
-      3,fail,front,F1,0 3,fail,gap,G1, 3,fail,rear,R1,0
-      10,withdrawn,front,F3,0 10,pass,gap,G3, 10,pass,rear,R3,0
-      12,withdrawn,,,
-      """))
+  parts = parts_csv("power,thickness", [
+    "front,F1,0,", "front,F2,10,", "front,F3,100,", "gap,G1,,0", "gap,G2,,5", "gap,G3,,40",
+    "rear,R1,0.5,", "rear,R2,-60,", "rear,R3,-105,",
+  ])
+  with_files(three_trays, parts, () => {
+    write_file("kits.csv", kits_csv([
+      "2,pass,front,F2,0", "2,pass,gap,G2,", "2,pass,rear,R2,0", "3,fail,front,F1,0",
+      "3,fail,gap,G1,", "3,fail,rear,R1,0", "10,withdrawn,front,F3,0", "10,pass,gap,G3,",
+      "10,pass,rear,R3,0", "12,withdrawn,,,",
+    ]))
 
     expect run_command("design parts --resume kits.csv --save next.csv") == CommandResult {
       stdout: """
@@ -445,43 +408,47 @@ test "withdrawn kits free their parts, but not their numbers" with scenarios {
         """,
     }
 
-    expect read_file("next.csv") == kits_file_of("""
-      2,withdrawn,,, 3,pass,front,F1,0 3,pass,gap,G1, 3,pass,rear,R1,0 10,withdrawn,,,
-      12,withdrawn,,, 13,pass,front,F3,0 13,pass,gap,G2, 13,pass,rear,R3,0
-      14,fail,front,F2,0 14,fail,gap,G3, 14,fail,rear,R2,0
-      """)
+    expect read_file("next.csv") == kits_csv([
+      "2,withdrawn,,,", "3,pass,front,F1,0", "3,pass,gap,G1,", "3,pass,rear,R1,0",
+      "10,withdrawn,,,", "12,withdrawn,,,", "13,pass,front,F3,0", "13,pass,gap,G2,",
+      "13,pass,rear,R3,0", "14,fail,front,F2,0", "14,fail,gap,G3,", "14,fail,rear,R2,0",
+    ])
   })
 }
 
 test "a file of no kits carries over 0 of 0" with scenarios {
-  with_three_trays(day_1, () => {
-    write_file("kits.csv", kits_file_of(""))
+  with_files(three_trays, day_1, () => {
+    write_file("kits.csv", kits_csv([]))
     expect run_command("design parts --resume kits.csv") == CommandResult {
       stdout: day_1_report.replace("Old", "Carried over:       0 of 0 lenses pass\nOld"),
     }
   })
 }
 
-fn expect_resume_refused(rows: Str, message: Str) {
-  write_file("kits.csv", kits_file_of(rows))
+fn expect_resume_refused(rows: [Text], message: Str) {
+  write_file("kits.csv", kits_csv(rows))
   expect run_command("design parts --resume kits.csv --save next.csv") == refusal(message)
   expect read_file("next.csv") is none
 }
 
 test "a refused resume prints no cards and saves nothing" with scenarios {
-  with_three_trays("front,F1,2, front,F2,2, gap,G1,,1 rear,R2,-3,", () => {
+  parts = parts_csv("power,thickness", ["front,F1,2,", "front,F2,2,", "gap,G1,,1", "rear,R2,-3,"])
+  with_files(three_trays, parts, () => {
     expect run_command("design parts --resume kits.csv")
       == refusal("kits.csv: no such file or folder")
     expect_resume_refused(
-      "7,built,front,F1,0 7,built,gap,G1, 7,built,rear,R1,0",
+      ["7,built,front,F1,0", "7,built,gap,G1,", "7,built,rear,R1,0"],
       "kits.csv: kit 7 is built, but the parts file doesn't list R1 in the tray rear",
     )
     expect_resume_refused(
-      kit_1.replace("pass", "built") + " 2,pass,front,F2,0 2,pass,gap,G1, 2,pass,rear,R2,0",
+      [
+        "1,built,front,F1,0", "1,built,gap,G1,", "1,built,rear,R1,0", "2,pass,front,F2,0",
+        "2,pass,gap,G1,", "2,pass,rear,R2,0",
+      ],
       "kits.csv: line 6: the serial G1 is listed twice",
     )
     expect_resume_refused(
-      "{Int.max_value()},withdrawn,,,",
+      ["{Int.max_value()},withdrawn,,,"],
       "the kit numbers are too high to number the new kits on from them",
     )
   })
@@ -499,10 +466,10 @@ const kit_1_kept = """
   """
 
 test "a batch goes on for three days in one file" with scenarios {
-  with_three_trays(day_1, () => {
+  with_files(three_trays, day_1, () => {
     expect run_command("design parts --save kits.csv").exit_code == 0
 
-    write_file("parts", parts_file(day_1.replace("front,F2,50, ", "")))
+    write_file("parts", day_1.replace("front,F2,50,\n", ""))
     expect run_command("design parts --resume kits.csv --save {each("", "./")}kits.csv")
       == CommandResult {
         stdout: "Withdrawn kits: 2\n\n{kit_1_kept}\n\n" + """
@@ -517,7 +484,7 @@ test "a batch goes on for three days in one file" with scenarios {
           """,
       }
 
-    write_file("parts", parts_file(day_1.replace("F2,50", "F3,-29.5")))
+    write_file("parts", day_1.replace("F2,50", "F3,-29.5"))
     expect run_command("design parts --resume kits.csv") == CommandResult {
       stdout: "{kit_1_kept}\n\n" + """
         Kit 3: PASS
@@ -534,50 +501,52 @@ test "a batch goes on for three days in one file" with scenarios {
         """,
     }
 
-    expect read_file("kits.csv") == kits_file_of("{kit_1} 2,withdrawn,,,")
+    expect read_file("kits.csv") == kits_csv(kit_1 + ["2,withdrawn,,,"])
   })
 }
 
 test "a file that a spreadsheet wrote can be replaced" with scenarios {
-  with_three_trays(day_1, () => {
-    write_file("kits.csv", "\u{feff}" + kits_file_of(kit_1).replace("\n", "\r\n"))
+  with_files(three_trays, day_1, () => {
+    write_file("kits.csv", "\u{feff}" + kits_csv(kit_1).replace("\n", "\r\n"))
     expect run_command(in_place).exit_code == 0
-    expect read_file("kits.csv") == kits_file_of("{kit_1} {kit_2}")
+    expect read_file("kits.csv") == kits_csv(kit_1 + kit_2)
   })
 }
 
 test "a save that fails leaves the earlier file" with scenarios {
-  with_three_trays(day_1, () => {
-    write_file("kits.csv", kits_file_of(kit_1))
+  with_files(three_trays, day_1, () => {
+    write_file("kits.csv", kits_csv(kit_1))
     set_disk_fault(each(:full, :error))
     finished = run_command(in_place)
     expect finished.exit_code == 3 and finished.stdout == ""
-    expect read_file("kits.csv") == kits_file_of(kit_1)
+    expect read_file("kits.csv") == kits_csv(kit_1)
   })
 }
 
 // Every kit passes, so a second run saves what the first did.
-const twins = "front,F1,2, front,F2,50, gap,G1,,1 gap,G2,,20 rear,R1,-3, rear,R2,-70,"
+const twins = parts_csv("power,thickness", [
+  "front,F1,2,", "front,F2,50,", "gap,G1,,1", "gap,G2,,20", "rear,R1,-3,", "rear,R2,-70,",
+])
 
 test "a crash leaves the earlier file or the new one" with scenarios {
-  with_three_trays(twins, () => {
-    write_file("kits.csv", kits_file_of(kit_1))
+  with_files(three_trays, twins, () => {
+    write_file("kits.csv", kits_csv(kit_1))
     check_all_or_nothing(in_place)
   })
 }
 
 test "two runs that save in place don't give one number to two kits" with scenarios {
-  with_three_trays(twins, () => {
-    write_file("kits.csv", kits_file_of(kit_1))
-    write_file("other", parts_file(twins.replace("F2", "F3")))
+  with_files(three_trays, twins, () => {
+    write_file("kits.csv", kits_csv(kit_1))
+    write_file("other", twins.replace("F2", "F3"))
     check_concurrent(in_place, in_place.replace("parts", "other"), busy: ["changed"])
   })
 }
 
 // What becomes of a mark that the bench makes just before one of a run's file operations.
 fn fate_of_mark(operation: Int) -> Text {
-  write_file("kits.csv", kits_file_of("{kit_1} {kit_2}"))
-  marked = kits_file_of("{kit_1} {kit_2.replace("fail", "built")}")
+  write_file("kits.csv", kits_csv(kit_1 + kit_2))
+  marked = kits_csv(kit_1 + kit_2).replace("fail", "built")
   (finished, mark) = sim.pause_at_file_operation(
     operation,
     1m,
@@ -596,7 +565,7 @@ fn fate_of_mark(operation: Int) -> Text {
 
 test "a mark that's made during a run is only lost in the instant before the rename"
     with scenarios {
-  with_three_trays(day_1, () => {
+  with_files(three_trays, day_1, () => {
     var fates = List<Text>()
     for operation in 1..=40 { fates.push(fate_of_mark(operation)) }
 
@@ -607,22 +576,13 @@ test "a mark that's made during a run is only lost in the instant before the ren
   })
 }
 
-// Elements turn by `step`, and all but shims are sensitive to wedge. A shim adds to the focus
-// error.
-fn with_wedges(names: Str, step: Int, rows: Str, scene: fn()) {
-  lens = design_of(names)
-    .replace("360", "{step}")
-    .replace(`"power": 1`, `"power": 1, "wedge": 1`)
-    .replace(`"thickness": 1`, `"thickness": 1, "wedge": 1`)
-    .replace(`"thickness": -1`, `"thickness": 1`)
-  parts = "tray,serial,power,thickness,index,wedge,wedge_angle\n" + rows.replace(" ", "\n")
-  scenarios.run(main, autostart: false, files: [("design", lens), ("parts", parts)], scene)
-}
-
 const skipping = "design parts --skip-turns"
+const wedged_pair = design_json([wedged_front, wedged_gap], rotation_step: 90)
 
 test "--skip-turns leaves a lens unturned if it passes so" with scenarios {
-  with_wedges("front rear", 90, "front,F1,2,,,0.3,0 rear,R1,-1.5,,,0.4,90", () => {
+  parts =
+    parts_csv("power,thickness,wedge,wedge_angle", ["front,F1,2,,0.3,0", "rear,R1,-1.5,,0.4,90"])
+  with_files(design_json([wedged_front, wedged_rear], rotation_step: 90), parts, () => {
     expect run_command(skipping) == CommandResult {
       stdout: """
         Kit 1: PASS
@@ -640,8 +600,10 @@ test "--skip-turns leaves a lens unturned if it passes so" with scenarios {
 }
 
 test "--skip-turns changes only the kit that's on its tolerance unturned" with scenarios {
-  rows = "front,F1,10,,,0.6,0 front,F2,20,,,0.601,0 front,F3,90,,,0.3,0 "
-    + "gap,G1,,-10,,0.8,90 gap,G2,,-20,,0.4,0 gap,G3,,-30,,0.1,0"
+  parts = parts_csv("power,thickness,wedge,wedge_angle", [
+    "front,F1,10,,0.6,0", "front,F2,20,,0.601,0", "front,F3,90,,0.3,0", "gap,G1,,-10,0.8,90",
+    "gap,G2,,-20,0.4,0", "gap,G3,,-30,0.1,0",
+  ])
   skipped = """
     Kit 1: PASS
       front  F2  rotate 180°
@@ -666,7 +628,7 @@ test "--skip-turns changes only the kit that's on its tolerance unturned" with s
 
     """
 
-  with_wedges("front gap", 90, rows, () => {
+  with_files(wedged_pair, parts, () => {
     expect run_command(skipping) == CommandResult { stdout: skipped }
     expect run_command("design parts") == CommandResult {
       stdout: skipped.replace("F1  rotate 0°", "F1  rotate 270°").replace("1.000 µm", "0.200 µm"),
@@ -675,8 +637,11 @@ test "--skip-turns changes only the kit that's on its tolerance unturned" with s
 }
 
 test "an unturned kit keeps its shim" with scenarios {
-  rows = "front,F1,-5,,,0.3,0 gap,G1,,0,,0.2,0 shim,S1,,5,,, shim,S2,,30,,,"
-  with_wedges("front gap shim", 90, rows, () => {
+  parts = parts_csv("power,thickness,wedge,wedge_angle", [
+    "front,F1,-5,,0.3,0", "gap,G1,,0,0.2,0", "shim,S1,,5,,", "shim,S2,,30,,",
+  ])
+  adding_shim = tray_json("shim", :shim, `{ "thickness": 1 }`)
+  with_files(design_json([wedged_front, wedged_gap, adding_shim], rotation_step: 90), parts, () => {
     expect run_command(skipping) == CommandResult {
       stdout: """
         Kit 1: PASS
@@ -698,27 +663,34 @@ test "an unturned kit keeps its shim" with scenarios {
 }
 
 test "--skip-turns keeps every turn of a kit that needs one" with scenarios {
-  rows = "front,F1,0,,,1,0 gap,G1,,0,,1.2,0 rear,R1,0,,,0.2,0"
-  with_wedges("front gap rear", 180, rows, () => {
-    expect run_command(skipping) == CommandResult {
-      stdout: """
-        Kit 1: PASS
-          front  F1  rotate 180°
-          gap    G1  rotate 0°
-          rear   R1  rotate 180°
-          focus error   0.000 µm  within ±1.000
-          lopsidedness  0.000 µm  within 1.000
+  parts = parts_csv("power,thickness,wedge,wedge_angle", [
+    "front,F1,0,,1,0", "gap,G1,,0,1.2,0", "rear,R1,0,,0.2,0",
+  ])
+  with_files(
+    design_json([wedged_front, wedged_gap, wedged_rear], rotation_step: 180),
+    parts,
+    () => {
+      expect run_command(skipping) == CommandResult {
+        stdout: """
+          Kit 1: PASS
+            front  F1  rotate 180°
+            gap    G1  rotate 0°
+            rear   R1  rotate 180°
+            focus error   0.000 µm  within ±1.000
+            lopsidedness  0.000 µm  within 1.000
 
-        Old sorted pairing: 0 of 1 lenses pass
-        New matching:       1 of 1 lenses pass
+          Old sorted pairing: 0 of 1 lenses pass
+          New matching:       1 of 1 lenses pass
 
-        """,
-    }
-  })
+          """,
+      }
+    },
+  )
 }
 
-const two_wedged_kits =
-  "front,F1,10,,,0.3,0 front,F2,20,,,0.9,0 gap,G1,,-10,,0.4,0 gap,G2,,-20,,0.7,0"
+const two_wedged_kits = parts_csv("power,thickness,wedge,wedge_angle", [
+  "front,F1,10,,0.3,0", "front,F2,20,,0.9,0", "gap,G1,,-10,0.4,0", "gap,G2,,-20,0.7,0",
+])
 
 const first_unturned = """
   Kit 1: PASS
@@ -742,25 +714,27 @@ const both_kept = """
   """
 
 test "--save writes the rotations that the cards show" with scenarios {
-  with_wedges("front gap", 90, two_wedged_kits, () => {
+  with_files(wedged_pair, two_wedged_kits, () => {
     expect run_command("{skipping} --save kits.csv") == CommandResult {
       stdout: "{first_unturned}\n\nOld sorted pairing: 0 of 2 lenses pass\n"
         + "New matching:       2 of 2 lenses pass\n",
     }
 
     expect read_file("kits.csv")
-      == kits_file_of("1,pass,front,F1,0 1,pass,gap,G1, 2,pass,front,F2,180 2,pass,gap,G2,")
+      == kits_csv(["1,pass,front,F1,0", "1,pass,gap,G1,", "2,pass,front,F2,180", "2,pass,gap,G2,"])
     expect run_command("design parts --resume kits.csv")
       == CommandResult { stdout: "{first_unturned.replace("PASS", "PASS (kept)")}\n\n{both_kept}" }
   })
 }
 
 test "a carried kit keeps turns that it doesn't need, while a new one loses them" with scenarios {
-  rows = "front,F1,10,,,0.3,0 front,F2,20,,,0.3,0 gap,G1,,-10,,0.4,0 gap,G2,,-20,,0.4,0"
-  with_wedges("front gap", 90, rows, () => {
+  parts = parts_csv("power,thickness,wedge,wedge_angle", [
+    "front,F1,10,,0.3,0", "front,F2,20,,0.3,0", "gap,G1,,-10,0.4,0", "gap,G2,,-20,0.4,0",
+  ])
+  with_files(wedged_pair, parts, () => {
     (status, origin) = each(("pass", "kept"), ("built", "built"))
-    earlier = "1,{status},front,F1,180 1,{status},gap,G1,"
-    write_file("kits.csv", kits_file_of(earlier))
+    earlier: List<Text> = ["1,{status},front,F1,180", "1,{status},gap,G1,"]
+    write_file("kits.csv", kits_csv(earlier))
     expect run_command("{in_place} --skip-turns") == CommandResult {
       stdout: """
         Kit 1: PASS ({origin})
@@ -782,48 +756,26 @@ test "a carried kit keeps turns that it doesn't need, while a new one loses them
         """,
     }
 
-    expect read_file("kits.csv") == kits_file_of("{earlier} 2,pass,front,F2,0 2,pass,gap,G2,")
+    expect read_file("kits.csv") == kits_csv(earlier + ["2,pass,front,F2,0", "2,pass,gap,G2,"])
   })
 }
 
 test "--skip-turns is in the help, and takes no value" with scenarios {
-  with_three_trays(day_1, () => {
+  with_files(three_trays, day_1, () => {
     expect run_command("--help").stdout.contains("--skip-turns   don't rotate")
     expect run_command("{skipping}=yes").exit_code == 2
   })
 }
 
-// The design has a front and a gap. The rows follow a header.
-fn with_two_trays(rows: Str, scene: fn()) {
-  lens = design_of("front gap")
-  parts = parts_file("") + rows
-  scenarios.run(main, autostart: false, files: [("design", lens), ("parts", parts)], scene)
-}
-
-const two_pairs = "front,F1,2,\nfront,F2,10,\ngap,G1,,-2\ngap,G2,,-9.5\n"
-
-const one_built_one_new = """
-  Kit 1: PASS (built)
-    front  F1  rotate 0°
-    gap    G1
-    focus error   0.000 µm  within ±1.000
-    lopsidedness  0.000 µm  within 1.000
-
-  Kit 2: PASS
-    front  F2  rotate 0°
-    gap    G2
-    focus error   0.500 µm  within ±1.000
-    lopsidedness  0.000 µm  within 1.000
-
-  Carried over:       1 of 1 lenses pass
-  Old sorted pairing: 1 of 1 lenses pass
-  New matching:       1 of 1 lenses pass
-
-  """
-
 test "a part that's listed again with a line break or a direction mark is refused" with scenarios {
   twin = each("F 1\n", "\u{202d}F 1\u{202c}", "F 1\u{2028}", "F 1\u{1}", "F\t1")
-  with_two_trays("front,F 1,2,\nfront,\"{twin}\",2,\ngap,G1,,-2\ngap,G2,,-2\n", () => {
+  parts = parts_csv("power,thickness", [
+    "front,F 1,2,",
+    "front,\"{twin}\",2,",
+    "gap,G1,,-2",
+    "gap,G2,,-2",
+  ])
+  with_files(two_trays, parts, () => {
     finished = run_command("design parts --save kits.csv")
     expect finished.exit_code == 2 and finished.stdout == "" and read_file("kits.csv") is none
     expect finished.stderr.starts_with("lensmatch: parts: line 3: the serial ")
@@ -832,44 +784,32 @@ test "a part that's listed again with a line break or a direction mark is refuse
 }
 
 test "a resume finds parts whose serials have lost line breaks and direction marks" with scenarios {
-  with_two_trays(two_pairs.replace("G1", "G 1"), () => {
-    rows = "1,built,front,\"\u{202d}F1\u{202c}\n\",0\n1,pass,gap,\u{2066}G\t1\u{2069},\n"
-    write_file("kits.csv", kits_file_of("") + rows)
+  with_files(two_trays, two_pairs.replace("G1", "G 1"), () => {
+    write_file("kits.csv", kits_csv([
+      "1,built,front,\"\u{202d}F1\u{202c}\n\",0",
+      "1,pass,gap,\u{2066}G\t1\u{2069},",
+    ]))
     expect run_command("design parts --resume kits.csv")
       == CommandResult { stdout: one_built_one_new.replace("F1  ", "F1   ").replace("G1", "G 1") }
   })
 }
 
 test "a spacer or a shim whose wedge matters gets an angle, which isn't saved" with scenarios {
-  lens = """
-    \{
-      "tolerances": \{ "focus": 1, "lopsidedness": 1 },
-      "rotation_step": 90,
-      "trays": [
-        \{
-          "name": "front", "kind": "element", "sort_by": "power",
-          "sensitivity": \{ "power": 1, "wedge": 4 }
-        },
-        \{ "name": "gap", "kind": "spacer", "sensitivity": \{ "thickness": 1, "wedge": 4 } },
-        \{ "name": "flat", "kind": "spacer", "sensitivity": \{ "thickness": 1, "wedge": 4 } },
-        \{ "name": "ring", "kind": "spacer", "sensitivity": \{ "thickness": 1 } },
-        \{ "name": "shim", "kind": "shim", "sensitivity": \{ "thickness": -1, "wedge": 2 } },
-        \{ "name": "foil", "kind": "shim", "sensitivity": \{ "thickness": -1, "wedge": 2 } }
-      ]
-    }
-    """
+  trays: List<Text> = [
+    tray_json("front", :element, `{ "power": 1, "wedge": 4 }`, sort_by: :power),
+    tray_json("gap", :spacer, `{ "thickness": 1, "wedge": 4 }`),
+    tray_json("flat", :spacer, `{ "thickness": 1, "wedge": 4 }`),
+    tray_json("ring", :spacer, `{ "thickness": 1 }`),
+    tray_json("shim", :shim, `{ "thickness": -1, "wedge": 2 }`),
+    tray_json("foil", :shim, `{ "thickness": -1, "wedge": 2 }`),
+  ]
 
-  parts = """
-    tray,serial,power,thickness,wedge,wedge_angle
-    front,F1,5,,1,0
-    gap,G1,,0,1,0
-    flat,L1,,0,0,
-    ring,R1,,0,3,45
-    shim,S1,,5,0.25,90
-    foil,T1,,40,1,0
-    """
+  parts = parts_csv("power,thickness,wedge,wedge_angle", [
+    "front,F1,5,,1,0", "gap,G1,,0,1,0", "flat,L1,,0,0,", "ring,R1,,0,3,45", "shim,S1,,5,0.25,90",
+    "foil,T1,,40,1,0",
+  ])
 
-  scenarios.run(main, autostart: false, files: [("design", lens), ("parts", parts)], () => {
+  with_files(design_json(trays, rotation_step: 90), parts, () => {
     expect run_command("design parts --save kits.csv") == CommandResult {
       stdout: """
         Kit 1: PASS
@@ -891,18 +831,17 @@ test "a spacer or a shim whose wedge matters gets an angle, which isn't saved" w
         """,
     }
 
-    expect read_file("kits.csv") == kits_file_of(
-      "1,pass,front,F1,180 1,pass,gap,G1, 1,pass,flat,L1, 1,pass,ring,R1, 1,pass,shim,S1,"
-    )
+    expect read_file("kits.csv") == kits_csv([
+      "1,pass,front,F1,180", "1,pass,gap,G1,", "1,pass,flat,L1,", "1,pass,ring,R1,",
+      "1,pass,shim,S1,",
+    ])
   })
 }
 
-const built_pair = "1,built,front,F1,0 1,pass,gap,G1,"
-
 test "--resume and --save can't be given twice, however they're written" with scenarios {
-  with_two_trays(two_pairs, () => {
-    write_file("a.csv", kits_file_of(built_pair))
-    write_file("b.csv", kits_file_of("2,built,front,F2,0 2,pass,gap,G2,"))
+  with_files(two_trays, two_pairs, () => {
+    write_file("a.csv", kits_csv(["1,built,front,F1,0", "1,pass,gap,G1,"]))
+    write_file("b.csv", kits_csv(["2,built,front,F2,0", "2,pass,gap,G2,"]))
     (option, first, second) = each(
       ("--resume", "a.csv", each("a.csv", "b.csv")),
       ("--save", "c.csv", each("c.csv", "d.csv")),
@@ -917,7 +856,7 @@ test "--resume and --save can't be given twice, however they're written" with sc
 }
 
 test "--skip-turns may be given twice" with scenarios {
-  with_wedges("front gap", 90, two_wedged_kits, () => {
+  with_files(wedged_pair, two_wedged_kits, () => {
     finished = run_command("{skipping} --skip-turns")
     expect finished.exit_code == 0 and finished == run_command(skipping)
   })
@@ -927,7 +866,7 @@ const with_remark =
   "kit,status,tray,serial,rotation,remark\n1,built,front,F1,0,\n1,pass,gap,G1,,tight fit\n"
 
 test "a file with the bench's notes can be resumed, but not replaced" with scenarios {
-  with_two_trays(two_pairs, () => {
+  with_files(two_trays, two_pairs, () => {
     write_file("kits.csv", with_remark)
     expect run_command("design parts --resume kits.csv --save {each("", "./")}kits.csv").stderr
       .ends_with(
@@ -968,7 +907,8 @@ test "a save replaces a file exactly when that erases nothing in the bench's own
     own[..]
   }
 
-  var rows = csv.rows(kits_file_of("{built_pair} 2,withdrawn,,,"), ','), notes = List<Text>()
+  kits = kits_csv(["1,built,front,F1,0", "1,pass,gap,G1,", "2,withdrawn,,,"])
+  var rows = csv.rows(kits, ','), notes = List<Text>()
   for earlier, column in added.sorted_by(column => column.at) {
     at = column.at + earlier
     for number, edit row in rows {
@@ -982,14 +922,15 @@ test "a save replaces a file exactly when that erases nothing in the bench's own
   var writer = csv.Writer.for_programs(',')
   for row in rows { writer.write_row(row) }
   written = writer.take_text()
-  with_two_trays(two_pairs, () => {
+  with_files(two_trays, two_pairs, () => {
     write_file("kits.csv", written)
     finished = run_command(in_place)
     if notes.is_empty() {
       expect finished == CommandResult { stdout: one_built_one_new.replace("Kit 2", "Kit 3") }
-      expect read_file("kits.csv") == kits_file_of(
-        "1,built,front,F1,0 1,built,gap,G1, 2,withdrawn,,, 3,pass,front,F2,0 3,pass,gap,G2,"
-      )
+      expect read_file("kits.csv") == kits_csv([
+        "1,built,front,F1,0", "1,built,gap,G1,", "2,withdrawn,,,", "3,pass,front,F2,0",
+        "3,pass,gap,G2,",
+      ])
     } else {
       expect read_file("kits.csv") == written
       expect finished == refusal(
@@ -1000,30 +941,29 @@ test "a save replaces a file exactly when that erases nothing in the bench's own
 }
 
 test "a cleared row is skipped, in the parts file and in the kits file" with scenarios {
-  with_two_trays("front,F1,2,\n,,,\nfront,F2,10,\ngap,G1,,-2\ngap,G2,,-9.5\n , ,\"\",\n", () => {
+  parts = parts_csv("power,thickness", [
+    "front,F1,2,",
+    ",,,",
+    "front,F2,10,",
+    "gap,G1,,-2",
+    "gap,G2,,-9.5",
+    ` , ,"",`,
+  ])
+  with_files(two_trays, parts, () => {
     write_file(
       "kits.csv",
       "kit,status,tray,serial,rotation,remark\n1,built,front,F1,0,\n,,,,,\n1,pass,gap,G1,, \n",
     )
     expect run_command(in_place) == CommandResult { stdout: one_built_one_new }
     expect read_file("kits.csv")
-      == kits_file_of("1,built,front,F1,0 1,built,gap,G1, 2,pass,front,F2,0 2,pass,gap,G2,")
+      == kits_csv(["1,built,front,F1,0", "1,built,gap,G1,", "2,pass,front,F2,0", "2,pass,gap,G2,"])
   })
 }
 
 test "an error is rounded to the nanometer before it's judged" with scenarios {
-  with_two_trays("lens,L1,,8.0006\nlens,L2,,-8.0004\n", () => {
-    write_file(
-      "design",
-      """
-        \{
-          "tolerances": \{ "focus": 8, "lopsidedness": 3 },
-          "rotation_step": 360,
-          "trays": [\{ "name": "lens", "kind": "element", "sensitivity": \{ "thickness": 1 } }]
-        }
-        """,
-    )
-
+  lens = tray_json("lens", :element, `{ "thickness": 1 }`)
+  parts = parts_csv("thickness", ["lens,L1,8.0006", "lens,L2,-8.0004"])
+  with_files(design_json([lens], focus: 8, lopsidedness: 3), parts, () => {
     expect run_command("design parts") == CommandResult {
       stdout: """
         Kit 1: PASS
@@ -1045,7 +985,8 @@ test "an error is rounded to the nanometer before it's judged" with scenarios {
 }
 
 test "a leftover serial with a comma or a quote is quoted" with scenarios {
-  with_two_trays("gap,\"G1, G2\",,1\ngap,\"G\"\"3\",,2\ngap,G4,,0\n", () => {
+  parts = parts_csv("power,thickness", [`gap,"G1, G2",,1`, `gap,"G""3",,2`, "gap,G4,,0"])
+  with_files(two_trays, parts, () => {
     expect run_command("design parts") == CommandResult {
       stdout: """
         Left over
@@ -1060,8 +1001,8 @@ test "a leftover serial with a comma or a quote is quoted" with scenarios {
 }
 
 test "a row's tray is found without its invisible characters, and 007 is kit 7" with scenarios {
-  with_two_trays(two_pairs.replace("front,F2", "fr\u{200b}ont,F2"), () => {
-    write_file("kits.csv", kits_file_of("007,built,front,F1,0 7,pass,\u{202d}gap\u{202c},G1,0"))
+  with_files(two_trays, two_pairs.replace("front,F2", "fr\u{200b}ont,F2"), () => {
+    write_file("kits.csv", kits_csv(["007,built,front,F1,0", "7,pass,\u{202d}gap\u{202c},G1,0"]))
     expect run_command("design parts --resume kits.csv") == CommandResult {
       stdout: one_built_one_new.replace("Kit 1", "Kit 7").replace("Kit 2", "Kit 8"),
     }
@@ -1069,24 +1010,29 @@ test "a row's tray is found without its invisible characters, and 007 is kit 7" 
 }
 
 test "a wedge needs its angle, and the line's number counts a cleared row" with scenarios {
-  with_wedges("front", 360, "front,F1,0,,,0, ,,,,,, front,F2,0,,,0.5,", () => {
+  lens = tray_json("front", :element, `{ "power": 1, "wedge": 2 }`, sort_by: :power)
+  parts = parts_csv("power,wedge,wedge_angle", ["front,F1,0,0,", ",,,,", "front,F2,0,0.5,"])
+  with_files(design_json([lens]), parts, () => {
     expect run_command("design parts")
       == refusal("parts: line 4: parts in this tray need a value for wedge_angle")
   })
 }
 
 test "a misspelled sensitivity is refused" with scenarios {
-  with_two_trays(two_pairs, () => {
-    write_file("design", design_of("front gap").replace("thickness", "thikness"))
-    finished = run_command("design parts")
-    expect finished.exit_code == 2 and finished.stdout == ""
-    expect finished.stderr.contains("thikness isn't allowed here")
-  })
+  with_files(
+    design_json([front, tray_json("gap", :spacer, `{ "thikness": 1 }`)]),
+    two_pairs,
+    () => {
+      finished = run_command("design parts")
+      expect finished.exit_code == 2 and finished.stdout == ""
+      expect finished.stderr.contains("thikness isn't allowed here")
+    },
+  )
 }
 
 test "a kit that's both built and withdrawn is refused, and its file stays" with scenarios {
-  with_two_trays(two_pairs, () => {
-    kits = kits_file_of("1,built,front,F1,0 1,withdrawn,gap,G1,")
+  with_files(two_trays, two_pairs, () => {
+    kits = kits_csv(["1,built,front,F1,0", "1,withdrawn,gap,G1,"])
     write_file("kits.csv", kits)
     expect run_command(in_place)
       == refusal("kits.csv: line 3: kit 1 is marked both built and withdrawn")
@@ -1095,7 +1041,7 @@ test "a kit that's both built and withdrawn is refused, and its file stays" with
 }
 
 test "a line break makes a column the bench's own, where spaces don't" with scenarios {
-  with_two_trays(two_pairs, () => {
+  with_files(two_trays, two_pairs, () => {
     kits =
       "kit,status,tray, serial ,rotation,\"serial\n\"\n1,built,front,F1,0,L-204\n1,pass,gap,G1,,\n"
     write_file("kits.csv", kits)
@@ -1107,7 +1053,7 @@ test "a line break makes a column the bench's own, where spaces don't" with scen
 }
 
 test "the kits can't be saved in a folder that doesn't exist" with scenarios {
-  with_two_trays(two_pairs, () => {
+  with_files(two_trays, two_pairs, () => {
     finished = run_command("design parts --save missing/kits.csv")
     expect finished.exit_code == 3 and finished.stdout == ""
     expect finished.stderr.starts_with("lensmatch: the kits couldn't be saved: missing/kits.csv")
