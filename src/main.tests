@@ -7,16 +7,16 @@ import server/scenarios {
 }
 import ./fixtures { design_json, tray_json }
 import ./samples {
-  day_1, day_1_report, front, gap, kit_1, kit_2, kits_csv, one_built_one_new, parts_csv, rear, shim,
-  three_trays, two_pairs, two_trays, wedged_front, wedged_gap, wedged_rear,
+  day_1, day_1_report, front, gap, in_place, kit_1, kit_2, kits_csv, one_built_one_new, parts_csv,
+  shim, three_trays, two_pairs, two_trays, wedged_front, wedged_rear,
 }
 
 // Runs `scene` where the files `design` and `parts` have these texts.
-fn with_files(design: Str, parts: Str, scene: fn()) {
+pub fn with_files(design: Str, parts: Str, scene: fn()) {
   scenarios.run(main, autostart: false, files: [("design", design), ("parts", parts)], scene)
 }
 
-fn refusal(message: Str) -> CommandResult {
+pub fn refusal(message: Str) -> CommandResult {
   CommandResult { exit_code: 2, stderr: "lensmatch: {message}\n" }
 }
 
@@ -99,179 +99,6 @@ test "output that's lost is reported" with scenarios {
     process = start_command("design parts")
     process.close_output()
     expect process.wait_for_exit(1m) == 3
-  })
-}
-
-const foil = tray_json("foil", :shim, `{ "thickness": -1 }`)
-
-test "shims in the middle of the barrel don't cost a lens" with scenarios {
-  parts = parts_csv("power,thickness", [
-    "front,F1,3,", "shim,S1,,2", "shim,S2,,8", "gap,G1,,8", "gap,G2,,-3", "gap,G3,,0",
-    "rear,R1,-7,", "rear,R2,-4,",
-  ])
-  with_files(design_json([front, shim, gap, rear]), parts, () => {
-    expect run_command("design parts") == CommandResult {
-      stdout: """
-        Kit 1: PASS
-          front  F1           rotate 0°
-          shim   (leave out)
-          gap    G3
-          rear   R2           rotate 0°
-          focus error   -1.000 µm  within ±1.000
-          lopsidedness   0.000 µm  within 1.000
-
-        Left over
-          shim  S1, S2
-          gap   G1, G2
-          rear  R1
-
-        Old sorted pairing: 0 of 1 lenses pass
-        New matching:       1 of 1 lenses pass
-
-        """,
-    }
-  })
-}
-
-test "a shim at the top of the barrel doesn't cost a lens" with scenarios {
-  parts = parts_csv("power,thickness", [
-    "shim,S1,,6", "front,F1,-1,", "front,F2,9,", "front,F3,4,", "gap,G1,,-8", "gap,G2,,8",
-    "gap,G3,,4", "rear,R1,-9,",
-  ])
-  with_files(design_json([shim, front, gap, rear]), parts, () => {
-    expect run_command("design parts") == CommandResult {
-      stdout: """
-        Kit 1: PASS
-          shim   (leave out)
-          front  F3           rotate 0°
-          gap    G3
-          rear   R1           rotate 0°
-          focus error   -1.000 µm  within ±1.000
-          lopsidedness   0.000 µm  within 1.000
-
-        Left over
-          shim   S1
-          front  F1, F2
-          gap    G1, G2
-
-        Old sorted pairing: 0 of 1 lenses pass
-        New matching:       1 of 1 lenses pass
-
-        """,
-    }
-  })
-}
-
-test "a shim saves the lens that needs it" with scenarios {
-  parts = parts_csv("power,thickness", [
-    "shim,S1,,4", "shim,S2,,10", "front,F1,7,", "front,F2,30,", "gap,G1,,3", "gap,G2,,20",
-  ])
-  with_files(design_json([shim, front, gap]), parts, () => {
-    expect run_command("design parts") == CommandResult {
-      stdout: """
-        Kit 1: PASS
-          shim   S2
-          front  F1  rotate 0°
-          gap    G1
-          focus error   0.000 µm  within ±1.000
-          lopsidedness  0.000 µm  within 1.000
-
-        Kit 2: FAIL
-          shim   (leave out)
-          front  F2           rotate 0°
-          gap    G2
-          focus error   50.000 µm  OUTSIDE ±1.000
-          lopsidedness   0.000 µm  within 1.000
-
-        Left over
-          shim  S1
-
-        Old sorted pairing: 0 of 2 lenses pass
-        New matching:       1 of 2 lenses pass
-
-        """,
-    }
-  })
-}
-
-test "shims from two trays save a lens together" with scenarios {
-  parts = parts_csv("power,thickness", ["shim,S1,,5", "front,F1,12,", "gap,G1,,0", "foil,T1,,7"])
-  with_files(design_json([shim, front, gap, foil]), parts, () => {
-    expect run_command("design parts") == CommandResult {
-      stdout: """
-        Kit 1: PASS
-          shim   S1
-          front  F1  rotate 0°
-          gap    G1
-          foil   T1
-          focus error   0.000 µm  within ±1.000
-          lopsidedness  0.000 µm  within 1.000
-
-        Old sorted pairing: 0 of 1 lenses pass
-        New matching:       1 of 1 lenses pass
-
-        """,
-    }
-  })
-}
-
-test "a lens that other parts can save gets no shim" with scenarios {
-  parts = parts_csv("power,thickness", [
-    "front,F1,5,", "shim,S1,,4", "gap,G1,,-4", "gap,G2,,-7", "rear,R1,-5,", "rear,R2,2,",
-  ])
-  with_files(design_json([front, shim, gap, rear]), parts, () => {
-    expect run_command("design parts") == CommandResult {
-      stdout: """
-        Kit 1: PASS
-          front  F1           rotate 0°
-          shim   (leave out)
-          gap    G2
-          rear   R2           rotate 0°
-          focus error   0.000 µm  within ±1.000
-          lopsidedness  0.000 µm  within 1.000
-
-        Left over
-          shim  S1
-          gap   G1
-          rear  R1
-
-        Old sorted pairing: 0 of 1 lenses pass
-        New matching:       1 of 1 lenses pass
-
-        """,
-    }
-  })
-}
-
-test "a shim isn't fitted just to make a different lens pass" with scenarios {
-  parts = parts_csv("power,thickness", [
-    "front,F1,0,", "front,F2,3,", "gap,G1,,0", "gap,G2,,3", "shim,S1,,3", "shim,S2,,13",
-  ])
-  with_files(design_json([front, gap, shim]), parts, () => {
-    expect run_command("design parts") == CommandResult {
-      stdout: """
-        Kit 1: PASS
-          front  F1           rotate 0°
-          gap    G1
-          shim   (leave out)
-          focus error   0.000 µm  within ±1.000
-          lopsidedness  0.000 µm  within 1.000
-
-        Kit 2: FAIL
-          front  F2           rotate 0°
-          gap    G2
-          shim   (leave out)
-          focus error   6.000 µm  OUTSIDE ±1.000
-          lopsidedness  0.000 µm  within 1.000
-
-        Left over
-          shim  S1, S2
-
-        Old sorted pairing: 1 of 2 lenses pass
-        New matching:       1 of 2 lenses pass
-
-        """,
-    }
   })
 }
 
@@ -454,8 +281,6 @@ test "a refused resume prints no cards and saves nothing" with scenarios {
   })
 }
 
-const in_place = "design parts --resume kits.csv --save kits.csv"
-
 const kit_1_kept = """
   Kit 1: PASS (kept)
     front  F1  rotate 0°
@@ -576,197 +401,6 @@ test "a mark that's made during a run is only lost in the instant before the ren
   })
 }
 
-const skipping = "design parts --skip-turns"
-const wedged_pair = design_json([wedged_front, wedged_gap], rotation_step: 90)
-
-test "--skip-turns leaves a lens unturned if it passes so" with scenarios {
-  parts =
-    parts_csv("power,thickness,wedge,wedge_angle", ["front,F1,2,,0.3,0", "rear,R1,-1.5,,0.4,90"])
-  with_files(design_json([wedged_front, wedged_rear], rotation_step: 90), parts, () => {
-    expect run_command(skipping) == CommandResult {
-      stdout: """
-        Kit 1: PASS
-          front  F1  rotate 0°
-          rear   R1  rotate 0°
-          focus error   0.500 µm  within ±1.000
-          lopsidedness  0.500 µm  within 1.000
-
-        Old sorted pairing: 1 of 1 lenses pass
-        New matching:       1 of 1 lenses pass
-
-        """,
-    }
-  })
-}
-
-test "--skip-turns changes only the kit that's on its tolerance unturned" with scenarios {
-  parts = parts_csv("power,thickness,wedge,wedge_angle", [
-    "front,F1,10,,0.6,0", "front,F2,20,,0.601,0", "front,F3,90,,0.3,0", "gap,G1,,-10,0.8,90",
-    "gap,G2,,-20,0.4,0", "gap,G3,,-30,0.1,0",
-  ])
-  skipped = """
-    Kit 1: PASS
-      front  F2  rotate 180°
-      gap    G2  rotate 0°
-      focus error   0.000 µm  within ±1.000
-      lopsidedness  0.201 µm  within 1.000
-
-    Kit 2: PASS
-      front  F1  rotate 0°
-      gap    G1  rotate 0°
-      focus error   0.000 µm  within ±1.000
-      lopsidedness  1.000 µm  within 1.000
-
-    Kit 3: FAIL
-      front  F3  rotate 180°
-      gap    G3  rotate 0°
-      focus error   60.000 µm  OUTSIDE ±1.000
-      lopsidedness   0.200 µm  within 1.000
-
-    Old sorted pairing: 0 of 3 lenses pass
-    New matching:       2 of 3 lenses pass
-
-    """
-
-  with_files(wedged_pair, parts, () => {
-    expect run_command(skipping) == CommandResult { stdout: skipped }
-    expect run_command("design parts") == CommandResult {
-      stdout: skipped.replace("F1  rotate 0°", "F1  rotate 270°").replace("1.000 µm", "0.200 µm"),
-    }
-  })
-}
-
-test "an unturned kit keeps its shim" with scenarios {
-  parts = parts_csv("power,thickness,wedge,wedge_angle", [
-    "front,F1,-5,,0.3,0", "gap,G1,,0,0.2,0", "shim,S1,,5,,", "shim,S2,,30,,",
-  ])
-  adding_shim = tray_json("shim", :shim, `{ "thickness": 1 }`)
-  with_files(design_json([wedged_front, wedged_gap, adding_shim], rotation_step: 90), parts, () => {
-    expect run_command(skipping) == CommandResult {
-      stdout: """
-        Kit 1: PASS
-          front  F1  rotate 0°
-          gap    G1  rotate 0°
-          shim   S1
-          focus error   0.000 µm  within ±1.000
-          lopsidedness  0.500 µm  within 1.000
-
-        Left over
-          shim  S2
-
-        Old sorted pairing: 0 of 1 lenses pass
-        New matching:       1 of 1 lenses pass
-
-        """,
-    }
-  })
-}
-
-test "--skip-turns keeps every turn of a kit that needs one" with scenarios {
-  parts = parts_csv("power,thickness,wedge,wedge_angle", [
-    "front,F1,0,,1,0", "gap,G1,,0,1.2,0", "rear,R1,0,,0.2,0",
-  ])
-  with_files(
-    design_json([wedged_front, wedged_gap, wedged_rear], rotation_step: 180),
-    parts,
-    () => {
-      expect run_command(skipping) == CommandResult {
-        stdout: """
-          Kit 1: PASS
-            front  F1  rotate 180°
-            gap    G1  rotate 0°
-            rear   R1  rotate 180°
-            focus error   0.000 µm  within ±1.000
-            lopsidedness  0.000 µm  within 1.000
-
-          Old sorted pairing: 0 of 1 lenses pass
-          New matching:       1 of 1 lenses pass
-
-          """,
-      }
-    },
-  )
-}
-
-const two_wedged_kits = parts_csv("power,thickness,wedge,wedge_angle", [
-  "front,F1,10,,0.3,0", "front,F2,20,,0.9,0", "gap,G1,,-10,0.4,0", "gap,G2,,-20,0.7,0",
-])
-
-const first_unturned = """
-  Kit 1: PASS
-    front  F1  rotate 0°
-    gap    G1  rotate 0°
-    focus error   0.000 µm  within ±1.000
-    lopsidedness  0.700 µm  within 1.000
-
-  Kit 2: PASS
-    front  F2  rotate 180°
-    gap    G2  rotate 0°
-    focus error   0.000 µm  within ±1.000
-    lopsidedness  0.200 µm  within 1.000
-  """
-
-const both_kept = """
-  Carried over:       2 of 2 lenses pass
-  Old sorted pairing: 0 of 0 lenses pass
-  New matching:       0 of 0 lenses pass
-
-  """
-
-test "--save writes the rotations that the cards show" with scenarios {
-  with_files(wedged_pair, two_wedged_kits, () => {
-    expect run_command("{skipping} --save kits.csv") == CommandResult {
-      stdout: "{first_unturned}\n\nOld sorted pairing: 0 of 2 lenses pass\n"
-        + "New matching:       2 of 2 lenses pass\n",
-    }
-
-    expect read_file("kits.csv")
-      == kits_csv(["1,pass,front,F1,0", "1,pass,gap,G1,", "2,pass,front,F2,180", "2,pass,gap,G2,"])
-    expect run_command("design parts --resume kits.csv")
-      == CommandResult { stdout: "{first_unturned.replace("PASS", "PASS (kept)")}\n\n{both_kept}" }
-  })
-}
-
-test "a carried kit keeps turns that it doesn't need, while a new one loses them" with scenarios {
-  parts = parts_csv("power,thickness,wedge,wedge_angle", [
-    "front,F1,10,,0.3,0", "front,F2,20,,0.3,0", "gap,G1,,-10,0.4,0", "gap,G2,,-20,0.4,0",
-  ])
-  with_files(wedged_pair, parts, () => {
-    (status, origin) = each(("pass", "kept"), ("built", "built"))
-    earlier: List<Text> = ["1,{status},front,F1,180", "1,{status},gap,G1,"]
-    write_file("kits.csv", kits_csv(earlier))
-    expect run_command("{in_place} --skip-turns") == CommandResult {
-      stdout: """
-        Kit 1: PASS ({origin})
-          front  F1  rotate 180°
-          gap    G1  rotate 0°
-          focus error   0.000 µm  within ±1.000
-          lopsidedness  0.100 µm  within 1.000
-
-        Kit 2: PASS
-          front  F2  rotate 0°
-          gap    G2  rotate 0°
-          focus error   0.000 µm  within ±1.000
-          lopsidedness  0.700 µm  within 1.000
-
-        Carried over:       1 of 1 lenses pass
-        Old sorted pairing: 1 of 1 lenses pass
-        New matching:       1 of 1 lenses pass
-
-        """,
-    }
-
-    expect read_file("kits.csv") == kits_csv(earlier + ["2,pass,front,F2,0", "2,pass,gap,G2,"])
-  })
-}
-
-test "--skip-turns is in the help, and takes no value" with scenarios {
-  with_files(three_trays, day_1, () => {
-    expect run_command("--help").stdout.contains("--skip-turns   don't rotate")
-    expect run_command("{skipping}=yes").exit_code == 2
-  })
-}
-
 test "a part that's listed again with a line break or a direction mark is refused" with scenarios {
   twin = each("F 1\n", "\u{202d}F 1\u{202c}", "F 1\u{2028}", "F 1\u{1}", "F\t1")
   parts = parts_csv("power,thickness", [
@@ -852,13 +486,6 @@ test "--resume and --save can't be given twice, however they're written" with sc
     expect run_command(each("design parts {earlier} {later}", "{earlier} design parts {later}"))
       == refusal("{option} was given twice (see --help)")
     expect read_file("c.csv") is none and read_file("d.csv") is none
-  })
-}
-
-test "--skip-turns may be given twice" with scenarios {
-  with_files(wedged_pair, two_wedged_kits, () => {
-    finished = run_command("{skipping} --skip-turns")
-    expect finished.exit_code == 0 and finished == run_command(skipping)
   })
 }
 

@@ -1,4 +1,4 @@
-// Input files for the tests that run the whole command, and what it prints for them.
+// Input for the tests that run the whole command, and what it prints for them.
 import ./fixtures { design_json, tray_json }
 
 pub const front = tray_json("front", :element, `{ "power": 1 }`, sort_by: :power)
@@ -12,6 +12,8 @@ pub const wedged_gap = tray_json("gap", :spacer, `{ "thickness": 1, "wedge": 1 }
 
 pub const two_trays = design_json([front, gap])
 pub const three_trays = design_json([front, gap, rear])
+
+pub const in_place = "design parts --resume kits.csv --save kits.csv"
 
 // `measurements` names the columns that come after the tray and the serial.
 pub fn parts_csv(measurements: Str, rows: [Text]) -> Text {
