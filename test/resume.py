@@ -12,10 +12,12 @@ import time
 from collections import Counter
 from pathlib import Path
 
-from audit import SMALL_SIZES, audit_angles, audit_errors, make_part, passes, predict, random_batch, run
-from audit import shimmed_batch, triplet_batch
+from batches import SMALL_SIZES, make_part, random_batch, shimmed_batch, triplet_batch
+from model import audit_angles, audit_errors, passes, predict
+from program import output_of, refusal_of
 
 HEADER = ["kit", "status", "tray", "serial", "rotation"]
+IN_PLACE = ["--resume", "kits.csv", "--save", "kits.csv"]
 seen = Counter()
 
 
@@ -83,23 +85,22 @@ def check_resume(design, rows, saved, options):
         elif "built" in marks or (seats and "withdrawn" not in marks and passes(design, *predict(seats))):
             carried[number] = seats, "built" if "built" in marks else "kept"
 
-    earlier = Path("kits.csv").read_bytes()
-    finished = run(design, rows, options=["--resume", "kits.csv", "--save", "kits.csv", *options])
     if broken:
-        assert (finished.returncode, finished.stdout) == (2, "") and f"kit {broken[0]} " in finished.stderr
+        earlier = Path("kits.csv").read_bytes()
+        assert f"kit {broken[0]} " in refusal_of(design, rows, options=IN_PLACE + options)
         assert Path("kits.csv").read_bytes() == earlier
         seen["refused"] += 1
         return None
 
-    assert (finished.returncode, finished.stderr) == (0, ""), finished.stderr
-    before, cards, after = read_report(finished.stdout)
+    printed = output_of(design, rows, options=IN_PLACE + options)
+    before, cards, after = read_report(printed)
     withdrawn = [number for number in kits if number not in carried]
     announced = [str(number) for number in withdrawn if any(row[3] for row in kits[number])]
     assert before == (f"Withdrawn kits: {', '.join(announced)}\n\n" if announced else "")
 
     taken = {part["serial"] for seats, _ in carried.values() for _, part, _ in seats}
     free = [row for row in rows if row["serial"] not in taken]
-    _, alone, after_alone = read_report(run(design, free, options=options).stdout)
+    _, alone, after_alone = read_report(output_of(design, free, options=options))
     highest = max(kits, default=0)
     new = {highest + at: card.replace(f"Kit {at}:", f"Kit {highest + at}:") for at, card in enumerate(alone, 1)}
 
@@ -124,7 +125,7 @@ def check_resume(design, rows, saved, options):
     passing = sum(number in carried and not is_failing for is_failing, number in order)
     assert after == after_alone.replace("Old", f"Carried over:       {passing} of {len(carried)} lenses pass\nOld")
     assert read_kits() == sorted(to_save, key=lambda row: int(row[0]))
-    return finished.stdout
+    return printed
 
 
 def check_harms(design, report, rows, built, meanings):
@@ -174,8 +175,8 @@ def check_chain(rng, design, rows, skipping=()):
     """Turns are skipped on the days in `skipping`. Day 0 is the first save."""
     first, *later = [["--skip-turns"] if day in skipping else [] for day in range(6)]
     Path("kits.csv").unlink(missing_ok=True)
-    report = run(design, rows, options=["--save", "kits.csv", *first]).stdout
-    assert report == run(design, rows, options=first).stdout
+    report = output_of(design, rows, options=["--save", "kits.csv", *first])
+    assert report == output_of(design, rows, options=first)
     meanings = {}
     check_harms(design, report, rows, set(), meanings)
     for day, options in enumerate(later):
@@ -200,9 +201,9 @@ def check_large(rng):
     ]
     write_kits(rng, saved)
     started = time.monotonic()
-    finished = run(design, rows, options=["--resume", "kits.csv", "--save", "kits.csv"])
+    printed = output_of(design, rows, options=IN_PLACE)
     assert time.monotonic() - started < 60, "carrying over 100,000 kits should take seconds"
-    assert "Carried over:       100000 of 100000 lenses pass\n" in finished.stdout, finished.stderr
+    assert "Carried over:       100000 of 100000 lenses pass\n" in printed
     assert read_kits() == saved
 
 

@@ -6,13 +6,8 @@ It runs each again with the shims' rows deleted, and with their trays moved, and
 import random
 import re
 
-from audit import SMALL_SIZES, random_batch, run, shimmed_batch, triplet_batch
-
-
-def report(design, rows):
-    finished = run(design, rows)
-    assert (finished.returncode, finished.stderr) == (0, ""), finished.stderr
-    return finished.stdout
+from batches import SMALL_SIZES, random_batch, shimmed_batch, triplet_batch
+from program import output_of
 
 
 def passing_count(text):
@@ -39,12 +34,12 @@ def with_shims_moved(rng, design):
 def check(rng, design, rows):
     """Returns how many lenses pass, and how many shims their cards call for."""
     shim_trays = {tray["name"] for tray in design["trays"] if tray["kind"] == "shim"}
-    printed = report(design, rows)
-    plain = report(design, [row for row in rows if row["tray"] not in shim_trays])
+    printed = output_of(design, rows)
+    plain = output_of(design, [row for row in rows if row["tray"] not in shim_trays])
     assert passing_count(printed) >= passing_count(plain), f"shims cost a lens:\n{design}"
     if passing_count(printed) == passing_count(plain):
         assert cards(printed) == cards(plain), f"shims changed the cards, and gained nothing:\n{design}"
-    moved = report(with_shims_moved(rng, design), rows)
+    moved = output_of(with_shims_moved(rng, design), rows)
     assert unordered(moved) == unordered(printed), f"the shims' place changed the result:\n{design}"
     rows_on_cards = [line.split() for card in cards(printed) for line in card.split("\n")]
     return passing_count(printed), sum(name in shim_trays and serial != "(leave" for name, serial, *_ in rows_on_cards)

@@ -7,15 +7,15 @@ import random
 import re
 from collections import Counter
 
-from audit import SMALL_SIZES, audit_errors, passes, predict, random_batch, run, shimmed_batch, triplet_batch
+from batches import SMALL_SIZES, random_batch, shimmed_batch, triplet_batch
+from model import audit_errors, passes, predict
+from program import output_of
 
 seen = Counter()
 
 
 def blocks(design, rows, *options):
-    finished = run(design, rows, options=options)
-    assert (finished.returncode, finished.stderr) == (0, ""), finished.stderr
-    return finished.stdout.split("\n\n")
+    return output_of(design, rows, options=options).split("\n\n")
 
 
 def read_card(design, parts, card):
