@@ -4,97 +4,78 @@
 The audit works from the input files and README.md's formulas, and shares no code with the program.
 """
 import random
-import re
 from itertools import combinations
 
 from batches import COLUMNS, SMALL_SIZES, needed_columns, random_batch, shimmed_batch, triplet_batch
-from model import audit_angles, audit_errors, is_within, passes, predict
-from program import output_of, refusal_of
+from model import allowed_rotations, audit_angles, audit_errors, audit_serials, by_tray_and_serial
+from model import is_within, passes, predict, seats_on
+from program import output_of, refusal_of, report_of
 
 
-def audit_shims(design, seats, is_passing, card):
+def audit_shims(design, seats, card):
     """A failing kit has no shims, and a passing one has no one or two that it would pass without."""
     shims = [seat for seat in seats if seat[0]["kind"] == "shim"]
-    assert is_passing or not shims, f"a failing kit has a shim:\n{card}"
+    assert card.is_passing or not shims, f"a failing kit has a shim:\n{card.text}"
     for dropped in [*combinations(shims, 1), *combinations(shims, 2)]:
         rest = [seat for seat in seats if seat not in dropped]
-        assert not passes(design, *predict(rest)), f"a kit has shims that it doesn't need:\n{card}"
+        assert not passes(design, *predict(rest)), f"a kit has shims that it doesn't need:\n{card.text}"
 
 
 def audit_failure(design, seats, leftovers):
     """No leftover part would make a failing kit pass, at any rotation."""
     for tray in design["trays"]:
         rest = [seat for seat in seats if seat[0] is not tray]
-        rotations = range(0, 360, design["rotation_step"]) if tray["kind"] == "element" else [0]
         for part in leftovers.get(tray["name"], []):
             focus, _ = predict(rest + [(tray, part, 0)])
             if is_within(design, "focus", focus):
-                for rotation in rotations:
+                for rotation in allowed_rotations(design, tray):
                     is_saved = passes(design, *predict(rest + [(tray, part, rotation)]))
                     assert not is_saved, f"{part['serial']} is left over, and would save a failing kit"
 
 
-def audit_card(design, parts, leftovers, number, card):
-    """Returns the serials on the card, and whether it passes."""
-    title, *rows, _, _ = card.split("\n")
-    seats = []
-    for tray, row in zip(design["trays"], rows, strict=True):
-        name, serial, rotation = re.fullmatch(r" +(\S+) +(.+?)(?: +rotate (\d+)°)?", row).groups()
-        assert name == tray["name"], card
-        if serial == "(leave out)":
-            assert tray["kind"] == "shim", card
-            continue
-        assert int(rotation or 0) in range(0, 360, design["rotation_step"] if tray["kind"] == "element" else 360), card
-        seats.append((tray, parts[name][serial], int(rotation or 0)))
-
+def audit_card(design, parts, leftovers, card):
+    seats = seats_on(design, parts, card)
     audit_angles(seats, card)
-    is_passing = audit_errors(design, seats, card)
-    assert title == f"Kit {number}: {'PASS' if is_passing else 'FAIL'}", card
-    audit_shims(design, seats, is_passing, card)
-    if not is_passing:
+    audit_errors(design, seats, card)
+    audit_shims(design, seats, card)
+    if not card.is_passing:
         audit_failure(design, seats, leftovers)
-    return [part["serial"] for _, part, _ in seats], is_passing
 
 
-def audit(design, rows, columns=COLUMNS):
-    """Returns the new matching's count of passing lenses."""
-    parts = {tray["name"]: {} for tray in design["trays"]}
-    for row in rows:
-        parts[row["tray"]][row["serial"]] = row
-
-    *cards, counts = output_of(design, rows, columns).split("\n\n")
-    serials, leftovers = [], {}
-    if cards and cards[-1].startswith("Left over"):
-        for row in cards.pop().split("\n")[1:]:
-            name, *unused = row.replace(",", "").split()
-            assert all(serial in parts[name] for serial in unused), row
-            serials += unused
-            leftovers[name] = [parts[name][serial] for serial in unused]
-
-    new_count = 0
-    for number, card in enumerate(cards, 1):
-        on_card, is_passing = audit_card(design, parts, leftovers, number, card)
-        serials += on_card
-        new_count += is_passing
-        assert not is_passing or new_count == number, "a passing kit came after a failing one"
-
-    # Every part is on one card or is left over.
-    assert sorted(serials) == sorted(serial for tray in parts.values() for serial in tray)
-
+def sorted_pairing(design, rows):
+    """Returns the seats of each of the old module's kits."""
     sorted_trays = []
     for tray in design["trays"]:
         if tray["kind"] != "shim":
             key = tray.get("sort_by", "thickness")
-            in_order = sorted(parts[tray["name"]].values(), key=lambda part: part[key])
+            in_order = sorted((row for row in rows if row["tray"] == tray["name"]), key=lambda part: part[key])
             sorted_trays.append([(tray, part, 0) for part in in_order])
-    old_kits = list(zip(*sorted_trays))
-    old_count = sum(passes(design, *predict(kit)) for kit in old_kits)
+    return list(zip(*sorted_trays))
 
+
+def audit(design, rows, columns=COLUMNS):
+    """Returns the new matching's count of passing lenses."""
+    parts = by_tray_and_serial(rows)
+    report = report_of(design, rows, columns)
+    cards = report.cards
+    assert report.before == "", report.before
+    leftovers = {tray: [parts[tray, serial] for serial in serials] for tray, serials in report.leftovers.items()}
+
+    new_count = 0
+    for number, card in enumerate(cards, 1):
+        assert (card.number, card.origin) == (number, "new"), card.text
+        audit_card(design, parts, leftovers, card)
+        new_count += card.is_passing
+        assert not card.is_passing or new_count == number, "a passing kit came after a failing one"
+
+    audit_serials(rows, report)
+    old_kits = sorted_pairing(design, rows)
+    old_count = sum(passes(design, *predict(kit)) for kit in old_kits)
     assert len(cards) == len(old_kits) and new_count >= old_count
-    assert counts == (
+    assert report.counts == (
         f"Old sorted pairing: {old_count} of {len(cards)} lenses pass\n"
         f"New matching:       {new_count} of {len(cards)} lenses pass\n"
-    ), counts
+    ), report.counts
     return new_count
 
 

@@ -6,6 +6,7 @@ import subprocess
 from pathlib import Path
 
 from batches import COLUMNS
+from report import read_report
 
 
 def run(design, rows, columns=COLUMNS, options=()):
@@ -24,6 +25,10 @@ def output_of(design, rows, columns=COLUMNS, options=()):
     finished = run(design, rows, columns, options)
     assert (finished.returncode, finished.stderr) == (0, ""), finished.stderr
     return finished.stdout
+
+
+def report_of(design, rows, columns=COLUMNS, options=()):
+    return read_report(output_of(design, rows, columns, options))
 
 
 def refusal_of(design, rows, options=()):

@@ -7,14 +7,13 @@ from a plain run on the parts that it finds free. The harms are checked apart fr
 """
 import csv
 import random
-import re
 import time
 from collections import Counter
 from pathlib import Path
 
 from batches import SMALL_SIZES, make_part, random_batch, shimmed_batch, triplet_batch
-from model import audit_angles, audit_errors, passes, predict
-from program import output_of, refusal_of
+from model import allowed_rotations, audit_angles, audit_errors, audit_serials, by_tray_and_serial, passes, predict
+from program import output_of, refusal_of, report_of
 
 HEADER = ["kit", "status", "tray", "serial", "rotation"]
 IN_PLACE = ["--resume", "kits.csv", "--save", "kits.csv"]
@@ -41,22 +40,10 @@ def by_kit(rows):
     return dict(sorted(kits.items()))
 
 
-def read_card(design, card):
-    """Returns the card's number, its verdict, and each fitted part's tray, serial and rotation as they're saved."""
+def saved_cells(design, card):
+    """Returns each fitted part's tray, serial and rotation, as a kits file would have them."""
     elements = {tray["name"] for tray in design["trays"] if tray["kind"] == "element"}
-    title, *rows, _, _ = card.split("\n")
-    number, verdict = re.fullmatch(r"Kit (\d+): (.*)", title).groups()
-    cells = [re.fullmatch(r" +(\S+) +(.+?)(?: +rotate (\d+)°)?", row).groups("") for row in rows]
-    fitted = [[tray, serial, angle if tray in elements else ""] for tray, serial, angle in cells if serial != "(leave out)"]
-    return int(number), verdict, fitted
-
-
-def read_report(text):
-    """Returns the cards, and the text before and after them."""
-    blocks = text.split("\n\n")
-    before = blocks.pop(0) + "\n\n" if text.startswith("Withdrawn") else ""
-    cards = [block for block in blocks if block.startswith("Kit ")]
-    return before, cards, "\n\n".join(blocks[len(cards) :])
+    return [[row.tray, row.serial, str(row.angle) if row.tray in elements else ""] for row in card.fitted]
 
 
 def seats_if_whole(design, parts, rows):
@@ -64,8 +51,7 @@ def seats_if_whole(design, parts, rows):
     for tray in design["trays"]:
         row = next((row for row in rows if row[2] == tray["name"]), None)
         if row:
-            allowed = range(0, 360, design["rotation_step"]) if tray["kind"] == "element" else [0]
-            if (row[2], row[3]) not in parts or int(row[4] or 0) not in allowed:
+            if (row[2], row[3]) not in parts or int(row[4] or 0) not in allowed_rotations(design, tray):
                 return None
             seats.append((tray, parts[row[2], row[3]], int(row[4] or 0)))
         elif tray["kind"] != "shim":
@@ -75,7 +61,7 @@ def seats_if_whole(design, parts, rows):
 
 def check_resume(design, rows, saved, options):
     """Resumes in place. Returns the report, or none if the run was rightly refused."""
-    parts = {(row["tray"], row["serial"]): row for row in rows}
+    parts = by_tray_and_serial(rows)
     kits, carried, broken = by_kit(saved), {}, []
     for number, listed in kits.items():
         marks = {row[1] for row in listed}
@@ -92,52 +78,50 @@ def check_resume(design, rows, saved, options):
         seen["refused"] += 1
         return None
 
-    printed = output_of(design, rows, options=IN_PLACE + options)
-    before, cards, after = read_report(printed)
+    report = report_of(design, rows, options=IN_PLACE + options)
     withdrawn = [number for number in kits if number not in carried]
     announced = [str(number) for number in withdrawn if any(row[3] for row in kits[number])]
-    assert before == (f"Withdrawn kits: {', '.join(announced)}\n\n" if announced else "")
+    assert report.before == (f"Withdrawn kits: {', '.join(announced)}\n\n" if announced else "")
 
     taken = {part["serial"] for seats, _ in carried.values() for _, part, _ in seats}
     free = [row for row in rows if row["serial"] not in taken]
-    _, alone, after_alone = read_report(output_of(design, free, options=options))
+    alone = report_of(design, free, options=options)
     highest = max(kits, default=0)
-    new = {highest + at: card.replace(f"Kit {at}:", f"Kit {highest + at}:") for at, card in enumerate(alone, 1)}
+    new = {highest + at: card.text.replace(f"Kit {at}:", f"Kit {highest + at}:") for at, card in enumerate(alone.cards, 1)}
 
     to_save = [[str(number), "withdrawn", "", "", ""] for number in withdrawn]
     order = []
-    for card in cards:
-        number, verdict, fitted = read_card(design, card)
-        if number in carried:
-            seats, origin = carried[number]
+    for card in report.cards:
+        if card.number in carried:
+            seats, origin = carried[card.number]
             audit_angles(seats, card)
-            assert verdict == f"{'PASS' if audit_errors(design, seats, card) else 'FAIL'} ({origin})", card
-            assert [(tray, serial, int(rotation or 0)) for tray, serial, rotation in fitted] == [
+            audit_errors(design, seats, card)
+            assert card.origin == origin, card.text
+            assert [(row.tray, row.serial, row.rotation) for row in card.fitted] == [
                 (tray["name"], part["serial"], rotation) for tray, part, rotation in seats
-            ], card
+            ], card.text
         else:
-            assert card == new[number], card
-        order.append((verdict.startswith("FAIL"), number))
-        to_save += [[str(number), "built" if "built" in verdict else verdict[:4].lower(), *row] for row in fitted]
-        seen[verdict] += 1
+            assert card.text == new[card.number], card.text
+        order.append((not card.is_passing, card.number))
+        verdict = "pass" if card.is_passing else "fail"
+        status = "built" if card.origin == "built" else verdict
+        to_save += [[str(card.number), status, *cells] for cells in saved_cells(design, card)]
+        seen[f"{card.origin} {verdict}"] += 1
 
     assert order == sorted(order) and sorted(number for _, number in order) == [*carried, *new]
     passing = sum(number in carried and not is_failing for is_failing, number in order)
-    assert after == after_alone.replace("Old", f"Carried over:       {passing} of {len(carried)} lenses pass\nOld")
+    assert report.after == alone.after.replace("Old", f"Carried over:       {passing} of {len(carried)} lenses pass\nOld")
     assert read_kits() == sorted(to_save, key=lambda row: int(row[0]))
-    return printed
+    return report
 
 
 def check_harms(design, report, rows, built, meanings):
     """`meanings` has the parts and rotations of every card that the chain has printed."""
-    _, cards, after = read_report(report)
-    printed = {number: fitted for number, _, fitted in (read_card(design, card) for card in cards)}
+    printed = {card.number: saved_cells(design, card) for card in report.cards}
     for number, fitted in printed.items():
         assert meanings.setdefault(number, sorted(fitted)) == sorted(fitted), f"kit {number} means other parts"
     assert built <= printed.keys(), "a built kit is gone"
-    serials = [serial for fitted in printed.values() for _, serial, _ in fitted]
-    serials += [serial for row in after.split("\n") if row.startswith(" ") for serial in row.replace(",", "").split()[1:]]
-    assert sorted(serials) == sorted(row["serial"] for row in rows), "a part is lost, or is in two places"
+    audit_serials(rows, report)
 
 
 def mark_kits(rng, saved):
@@ -175,8 +159,8 @@ def check_chain(rng, design, rows, skipping=()):
     """Turns are skipped on the days in `skipping`. Day 0 is the first save."""
     first, *later = [["--skip-turns"] if day in skipping else [] for day in range(6)]
     Path("kits.csv").unlink(missing_ok=True)
-    report = output_of(design, rows, options=["--save", "kits.csv", *first])
-    assert report == output_of(design, rows, options=first)
+    report = report_of(design, rows, options=["--save", "kits.csv", *first])
+    assert report == report_of(design, rows, options=first)
     meanings = {}
     check_harms(design, report, rows, set(), meanings)
     for day, options in enumerate(later):
@@ -214,6 +198,6 @@ for _ in range(30):
     check_chain(rng, *shimmed_batch(rng, rng.choice([2, 5, 10])))
 for _ in range(50):
     check_chain(rng, *random_batch(rng, SMALL_SIZES), skipping=rng.sample(range(6), 3))
-for outcome in ["PASS", "FAIL", "PASS (kept)", "PASS (built)", "FAIL (built)", "refused"]:
+for outcome in ["new pass", "new fail", "kept pass", "built pass", "built fail", "refused"]:
     assert seen[outcome] >= 20, seen
 check_large(rng)

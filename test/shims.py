@@ -7,19 +7,17 @@ import random
 import re
 
 from batches import SMALL_SIZES, random_batch, shimmed_batch, triplet_batch
-from program import output_of
+from program import report_of
 
 
-def passing_count(text):
-    return int(re.search(r"^New matching: +(\d+)", text, re.MULTILINE)[1])
+def passing_count(report):
+    return int(re.search(r"^New matching: +(\d+)", report.counts, re.MULTILINE)[1])
 
 
-def cards(text):
-    return [block for block in text.split("\n\n") if block.startswith("Kit ")]
-
-
-def unordered(text):
-    return [sorted(block.split("\n")) for block in text.split("\n\n")]
+def unordered(report):
+    """Returns the lines of each card, and of the rest of the report, in an order that ignores the trays'."""
+    blocks = [report.before, *(card.text for card in report.cards), *report.after.split("\n\n")]
+    return [sorted(block.split("\n")) for block in blocks]
 
 
 def with_shims_moved(rng, design):
@@ -34,15 +32,14 @@ def with_shims_moved(rng, design):
 def check(rng, design, rows):
     """Returns how many lenses pass, and how many shims their cards call for."""
     shim_trays = {tray["name"] for tray in design["trays"] if tray["kind"] == "shim"}
-    printed = output_of(design, rows)
-    plain = output_of(design, [row for row in rows if row["tray"] not in shim_trays])
+    printed = report_of(design, rows)
+    plain = report_of(design, [row for row in rows if row["tray"] not in shim_trays])
     assert passing_count(printed) >= passing_count(plain), f"shims cost a lens:\n{design}"
     if passing_count(printed) == passing_count(plain):
-        assert cards(printed) == cards(plain), f"shims changed the cards, and gained nothing:\n{design}"
-    moved = output_of(with_shims_moved(rng, design), rows)
+        assert printed.cards == plain.cards, f"shims changed the cards, and gained nothing:\n{design}"
+    moved = report_of(with_shims_moved(rng, design), rows)
     assert unordered(moved) == unordered(printed), f"the shims' place changed the result:\n{design}"
-    rows_on_cards = [line.split() for card in cards(printed) for line in card.split("\n")]
-    return passing_count(printed), sum(name in shim_trays and serial != "(leave" for name, serial, *_ in rows_on_cards)
+    return passing_count(printed), sum(row.tray in shim_trays for card in printed.cards for row in card.fitted)
 
 
 def full_batch(rng, focus, lopsidedness, extra_power=0):

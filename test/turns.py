@@ -4,53 +4,38 @@
 Which kits should lose their turns is worked out from the input files and README.md's formulas.
 """
 import random
-import re
 from collections import Counter
 
 from batches import SMALL_SIZES, random_batch, shimmed_batch, triplet_batch
-from model import audit_errors, passes, predict
-from program import output_of
+from model import audit_errors, by_tray_and_serial, passes, predict, seats_on
+from program import report_of
 
 seen = Counter()
 
 
-def blocks(design, rows, *options):
-    return output_of(design, rows, options=options).split("\n\n")
-
-
-def read_card(design, parts, card):
-    """Returns the card's title, and the tray, part and rotation of each fitted part."""
-    title, *rows, _, _ = card.split("\n")
-    seats = []
-    for tray, row in zip(design["trays"], rows, strict=True):
-        serial, rotation = re.fullmatch(r" +\S+ +(.+?)(?: +rotate (\d+)°)?", row).groups("0")
-        if serial != "(leave out)":
-            seats.append((tray, parts[serial], int(rotation)))
-    return title, seats
-
-
 def check_card(design, parts, plain, card):
     """`plain` is the card that's printed without the option."""
-    title, seats = read_card(design, parts, plain)
-    unturned = [(tray, part, 0) for tray, part, _ in seats]
-    is_passing, passes_unturned = title.endswith("PASS"), passes(design, *predict(unturned))
-    if is_passing and passes_unturned:
-        assert read_card(design, parts, card) == (title, unturned), card
+    assert plain.origin == card.origin == "new", card.text
+    plain_seats, seats = seats_on(design, parts, plain), seats_on(design, parts, card)
+    unturned = [(tray, part, 0) for tray, part, _ in plain_seats]
+    passes_unturned = passes(design, *predict(unturned))
+    if plain.is_passing and passes_unturned:
+        assert (card.number, seats) == (plain.number, unturned), card.text
     else:
-        assert card == plain, card
-    seen[is_passing, passes_unturned] += seats != unturned
+        assert card.text == plain.text, card.text
+    seen[plain.is_passing, passes_unturned] += plain_seats != unturned
 
     # Whatever the rule is, no lens is lost, and the errors are those of the printed rotations.
-    assert audit_errors(design, read_card(design, parts, card)[1], card) == is_passing, card
+    assert card.is_passing == plain.is_passing, card.text
+    audit_errors(design, seats, card)
 
 
 def check(design, rows):
-    parts = {row["serial"]: row for row in rows}
-    for plain, block in zip(blocks(design, rows), blocks(design, rows, "--skip-turns"), strict=True):
-        if plain.startswith("Kit "):
-            check_card(design, parts, plain, block)
-        else:
-            assert block == plain, "the leftovers or the counts changed"
+    parts = by_tray_and_serial(rows)
+    plain, skipped = report_of(design, rows), report_of(design, rows, options=["--skip-turns"])
+    for plain_card, card in zip(plain.cards, skipped.cards, strict=True):
+        check_card(design, parts, plain_card, card)
+    assert (skipped.before, skipped.after) == (plain.before, plain.after), "the leftovers or the counts changed"
 
 
 rng = random.Random(1)
