@@ -3,6 +3,7 @@
 // Matches measured parts into kits, and prints a card for each kit and how many lenses pass
 // under the old matching and the new.
 import cli
+import csv
 import file_changes { Snapshot }
 import io
 import system
@@ -16,6 +17,7 @@ import ./parts_file
 import ./plan { uses_no_serial_twice }
 import ./report
 import ./roster
+import ./saving { Destination, Resumed }
 
 // The only output, apart from --help, is the report on a comparison of the batch that was read. So
 // what `compare` claims is true of what's printed.
@@ -61,7 +63,7 @@ claim before Snapshot.replace_if_unchanged(snapshot, _, _) {
   }
 }
 
-claim never uses files except [files.read, save]
+claim never uses files except [files.read, saving.save]
 claim never uses Stdout except [io.write_stdout, cli.read, cli.report]
 
 // Matches lens parts so that their errors cancel, and prints assembly cards.
@@ -103,9 +105,6 @@ fn read_batch(options: Options) -> Batch {
 
 fn too_large() -> Failure { bad_input("a kit's errors are too large to predict") }
 
-// The kits file, as this run read it.
-data Resumed { file: cli.File, text: Text }
-
 fn carry_over(resumed: Resumed, measured: Batch) -> Carryover {
   from measured
   claim if succeeds {
@@ -128,59 +127,33 @@ fn carry_over(resumed: Resumed, measured: Batch) -> Carryover {
   }
 }
 
-fn already_exists(file: cli.File) -> Failure { bad_input("{file}: it already exists") }
+fn refused_save(file: cli.File, refusal: saving.Refusal) -> Failure {
+  bad_input(match refusal {
+    :already_exists => "{file}: it already exists"
+    :has_notes(columns) =>
+      "{file}: saving would erase the notes in {columns.join(" and ")}, so save to a new file"
+  })
+}
 
 fn not_saved(error: io.Error) -> Failure {
   Failure { exit_code: 3, message: "the kits couldn't be saved: {error.unquoted()}" }
 }
 
-// Where the kits are saved, and the text that they replace, which is none for a new file.
-data Destination { file: cli.File, earlier: Text? }
-
-// Only the file that was resumed may be replaced, and only if the bench has no notes in it. This is
-// asked before the search, which is slow.
-fn destination_for(file: cli.File, resumed: Resumed?) -> Destination {
-  {
-    if not io.exists(file.path()) { return Destination { file, earlier: none } }
-    if resumed is some(source) and is_same_file(source.file, file) {
-      check_has_no_notes(file, source.text)
-      return Destination { file, earlier: source.text }
+fn choose_destination(file: cli.File, resumed: Resumed?) -> Destination {
+  saving.destination_for(file, resumed) catch e {
+    fail match e {
+      saving.Refusal(refusal) => refused_save(file, refusal)
+      csv.ParseError(error) => bad_input("{file}: {error}")
+      io.Error(error) => not_saved(error)
     }
-  } catch io.Error(e) {
-    fail not_saved(e)
   }
-
-  fail already_exists(file)
 }
 
-fn check_has_no_notes(file: cli.File, text: Str) {
-  columns = kits_file.columns_with_notes(text) catch e { fail bad_input("{file}: {e}") }
-  if columns.is_empty() { return }
-  fail bad_input(
-    "{file}: saving would erase the notes in {columns.join(" and ")}, so save to a new file"
-  )
-}
-
-// The names are compared first, since another run may replace the file between two looks at it.
-fn is_same_file(first: cli.File, second: cli.File) -> Bool {
-  first.text() == second.text() or io.is_same_file(first.path(), second.path())
-}
-
-fn save(destination: Destination, text: Str) {
-  claim if succeeds {
-    io.save_new returned _ or Snapshot.replace_if_unchanged returned _
-  }
-
-  claim never uses files except [files.read, io.save_new, Snapshot.replace_if_unchanged]
-
-  path = destination.file.path()
-  match destination.earlier {
-    // The bench may have marked a kit during the search, and that mark mustn't be lost.
-    some(earlier) => Snapshot { bytes: earlier.bytes }.replace_if_unchanged(path, text) catch e {
-      fail not_saved(e)
-    }
-    none => io.save_new(path, text) catch e {
-      fail if e.reason is :exists { already_exists(destination.file) } else { not_saved(e) }
+fn save_kits(destination: Destination, text: Str) {
+  saving.save(destination, text) catch e {
+    fail match e {
+      saving.Refusal(refusal) => refused_save(destination.file, refusal)
+      io.Error(error) => not_saved(error)
     }
   }
 }
@@ -205,11 +178,11 @@ fn run(options: Options) {
 
   // With --save, no card is printed until the very kits on the cards have been saved.
   claim before io.write_stdout(_) {
-    if options.save is not none { save returned _ }
+    if options.save is not none { saving.save returned _ }
   }
 
   claim before report.text(entries, carried, _) {
-    every save(_, text) returned _ {
+    every saving.save(_, text) returned _ {
       any kits_file.text(listed, earlier) returned written {
         written == text and identical(listed, entries) and identical(earlier, carried)
       }
@@ -219,7 +192,9 @@ fn run(options: Options) {
   measured = read_batch(options)
   resumed = options.resume.map(file => Resumed { file, text: read_text(file) })
   carried: Carryover? = if resumed is some(source) { carry_over(source, measured) } else { none }
-  destination = options.save.map(file => destination_for(file, resumed))
+
+  // This comes before the search, which is slow, so that a refusal comes quickly.
+  destination = options.save.map(file => choose_destination(file, resumed))
   free = carried?.free_parts()
 
   // Only new kits can lose their turns, since a saved number has to keep its meaning.
@@ -231,7 +206,7 @@ fn run(options: Options) {
     fail bad_input("the kit numbers are too high to number the new kits on from them")
   }
 
-  if destination is some(place) { save(place, kits_file.text(entries, carried)) }
+  if destination is some(place) { save_kits(place, kits_file.text(entries, carried)) }
   io.write_stdout(report.text(entries, carried, comparison)) catch e {
     fail Failure { exit_code: 3, message: "the output is incomplete: {e}" }
   }
