@@ -1,16 +1,16 @@
 // Which of an earlier run's kits go on as they are, and which parts that leaves to be matched.
 import ./batch { Batch, Tray, has_unique_serials }
 import ./kit { Degrees, Kit, KitNumber, Pick, unused_parts }
-import ./label { appearance }
+import ./label
 import ./plan { Plan, passes, serial_in, was_predicted }
 
 // What the bench wrote against a kit.
 pub type Mark = unmarked | built | withdrawn
 
-// `label` is the appearance of the part's serial.
-pub data SavedPart { label: Text, rotation: Degrees = 0 }
+// A part is known by its serial's appearance, since the two files may spell the serial differently.
+pub data SavedPart { appearance: Text, rotation: Degrees = 0 }
 
-// There's one entry in `parts` for each of today's trays.
+// `parts` has one item for each of today's trays.
 pub data SavedKit { number: KitNumber, mark: Mark, parts: List<SavedPart?> }
 
 // Why a kit isn't whole.
@@ -51,21 +51,21 @@ spec fn is_unchanged(carried: CarriedKit, saved: SavedKit, trays: [Tray]) -> Boo
 
 spec fn has_saved_parts(kit: Kit, saved: SavedKit, trays: [Tray]) -> Bool {
   kit.picks.size == trays.size and every at, tray in trays {
-    saved.parts.get(at) is some(entry) and is_saved_part(kit.picks[at], entry, tray)
+    saved.parts.get(at) is some(listed) and is_saved_part(kit.picks[at], listed, tray)
   }
 }
 
-spec fn is_saved_part(picked: Pick?, entry: SavedPart?, tray: Tray) -> Bool {
-  match (picked, entry) {
+spec fn is_saved_part(picked: Pick?, listed: SavedPart?, tray: Tray) -> Bool {
+  match (picked, listed) {
     (some(pick), some(saved)) =>
-      has_label(tray, pick.part, saved.label) and pick.rotation == saved.rotation
+      has_appearance(tray, pick.part, saved.appearance) and pick.rotation == saved.rotation
     (none, none) => true
     else => false
   }
 }
 
-spec fn has_label(tray: Tray, at: Int, label: Text) -> Bool {
-  0 <= at < tray.parts.size and appearance(tray.parts[at].serial) == label
+spec fn has_appearance(tray: Tray, at: Int, appearance: Text) -> Bool {
+  0 <= at < tray.parts.size and label.appearance(tray.parts[at].serial) == appearance
 }
 
 spec fn keeps_every_built_kit(kits: [CarriedKit], saved: [SavedKit], trays: [Tray]) -> Bool {
@@ -167,7 +167,7 @@ fn whole_kits(batch: Batch, saved: [SavedKit]) -> List<CarriedKit> {
   claim if succeeds { keeps_every_built_kit(result, saved, batch.trays) }
   claim if succeeds { has_only_saved_kits(result, saved, batch.trays) }
 
-  positions = batch.trays.map(tray => positions_by_label(tray))
+  positions = batch.trays.map(tray => positions_by_appearance(tray))
   var kits = List<CarriedKit>()
   for at, each in saved {
     // No built kit has been passed over so far.
@@ -185,17 +185,17 @@ fn whole_kits(batch: Batch, saved: [SavedKit]) -> List<CarriedKit> {
   kits
 }
 
-fn positions_by_label(tray: Tray) -> Map<Text, Size> {
-  claim every label, at in result { has_label(tray, at, label) }
+fn positions_by_appearance(tray: Tray) -> Map<Text, Size> {
+  claim every appearance, at in result { has_appearance(tray, at, appearance) }
 
   var positions = Map<Text, Size>()
-  for at, part in tray.parts { positions[appearance(part.serial)] = at }
+  for at, part in tray.parts { positions[label.appearance(part.serial)] = at }
   positions
 }
 
 fn find_parts(saved: SavedKit, batch: Batch, positions: [Map<Text, Size>]) -> Kit {
   proved require positions.size == batch.trays.size and every at, tray in batch.trays {
-    every label, part in positions[at] { has_label(tray, part, label) }
+    every appearance, part in positions[at] { has_appearance(tray, part, appearance) }
   }
 
   claim if succeeds { has_saved_parts(result, saved, batch.trays) }
@@ -212,13 +212,13 @@ fn find_parts(saved: SavedKit, batch: Batch, positions: [Map<Text, Size>]) -> Ki
   Kit { picks }
 }
 
-fn find_part(entry: SavedPart?, batch: Batch, tray: Size, positions: Map<Text, Size>) -> Pick? {
-  some(saved) = entry else {
+fn find_part(listed: SavedPart?, batch: Batch, tray: Size, positions: Map<Text, Size>) -> Pick? {
+  some(saved) = listed else {
     if batch.trays[tray].slot.kind.is_required { fail Flaw.no_part }
     return none
   }
 
-  part = positions.get(saved.label) else fail Flaw.unlisted(saved.label)
+  part = positions.get(saved.appearance) else fail Flaw.unlisted(saved.appearance)
   if saved.rotation % batch.step_for(tray) != 0 { fail Flaw.bad_rotation(saved.rotation) }
   Pick { part, rotation: saved.rotation }
 }

@@ -9,19 +9,23 @@ fn today() -> Batch {
   ])
 }
 
-// Each entry is a serial, perhaps with @ and a rotation, or - for no part.
-fn saved_kit(number: KitNumber, mark: Mark, entries: Str) -> SavedKit {
-  parts = entries.words().map(entry => {
-    (label, rotation) = entry.cut('@')
-    if label == "-" { none } else { SavedPart { label, rotation: rotation?.to_int() else 0 } }
+// Each word of `seats` is a serial, perhaps with @ and a rotation, or - for no part.
+fn saved_kit(number: KitNumber, mark: Mark, seats: Str) -> SavedKit {
+  parts = seats.words().map(seat => {
+    (serial, rotation) = seat.cut('@')
+    if serial == "-" {
+      none
+    } else {
+      SavedPart { appearance: serial, rotation: rotation?.to_int() else 0 }
+    }
   })
 
   SavedKit { number, mark, parts }
 }
 
-fn fate(mark: Mark, entries: Str) -> Text {
+fn fate(mark: Mark, seats: Str) -> Text {
   batch = today()
-  carried = over(batch, [saved_kit(7, mark, entries)]) catch e { return "{e}" }
+  carried = over(batch, [saved_kit(7, mark, seats)]) catch e { return "{e}" }
   match (carried.kits.size, carried.withdrawn.size) {
     (1, 0) => if carried.kits[0].is_built { "built" } else { "kept" }
     (0, 1) => "withdrawn"

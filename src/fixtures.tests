@@ -32,7 +32,7 @@ pub fn batch_of(
 
 // A kit of these parts, with none rotated.
 pub fn kit_of(parts: [Size?]) -> Kit {
-  Kit { picks: parts.map(entry => entry.map(part => Pick { part })) }
+  Kit { picks: parts.map(picked => picked.map(part => Pick { part })) }
 }
 
 // One tray of a design file. `sensitivity` is a JSON object.

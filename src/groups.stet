@@ -1,4 +1,4 @@
-// Rematching a tray takes time that grows with the cube of the number of kits. So a large batch is
+// Dealing out a tray takes time that grows with the cube of the number of kits. So a large batch is
 // split into groups that share no parts, and is split a different way in each round.
 import random
 import ./batch { Batch }
@@ -29,8 +29,8 @@ pub fn split(
   rng.shuffle(edit kits)
   for dealt, kit in take kits {
     edit group = groups[dealt % groups.size]
-    for at, entry in kit.picks {
-      if entry is some(pick) { group.parts[at].push(pick.part) }
+    for at, picked in kit.picks {
+      if picked is some(pick) { group.parts[at].push(pick.part) }
     }
 
     group.kits.push(kit)

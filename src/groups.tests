@@ -15,8 +15,8 @@ test "each kit and each part goes to exactly one group" (kit_count: u8, spare_co
   for group in groups {
     expect 1 <= group.kits.size <= 10
     for kit in group.kits {
-      for tray, entry in kit.picks {
-        if entry is some(pick) { expect group.parts[tray].has(pick.part) }
+      for tray, picked in kit.picks {
+        if picked is some(pick) { expect group.parts[tray].has(pick.part) }
       }
     }
   }

@@ -7,13 +7,13 @@ pub type KitNumber = Int where it > 0, "must be a positive whole number"
 // A part, by its position in its tray, and how far clockwise to rotate it.
 pub data Pick { part: Size, rotation: Degrees = 0 }
 
-// There's one entry for each tray, which is none if the kit takes nothing from it.
+// `picks` has one item for each tray, which is none if the kit takes nothing from it.
 pub data Kit { picks: List<Pick?> }
 
-// Whether the kit has an entry for each tray, and every part that it names exists.
+// Whether the kit has an item for each tray, and every part that it names exists.
 pub fn Kit.is_drawn_from(self, trays: [Tray]) -> Bool {
-  @picks.size == trays.size and every at, entry in @picks {
-    if entry is some(pick) { pick.part < trays[at].parts.size } else { true }
+  @picks.size == trays.size and every at, picked in @picks {
+    if picked is some(pick) { pick.part < trays[at].parts.size } else { true }
   }
 }
 
@@ -36,8 +36,8 @@ pub fn unused_parts(kits: [Kit], tray: Size, part_count: Size) -> List<Size> {
   }
 
   var is_used = List.filled(part_count, false)
-  for number, kit in kits {
-    invariant every part in 0..part_count { is_used[part] == is_taken(kits[..number], tray, part) }
+  for at, kit in kits {
+    invariant every part in 0..part_count { is_used[part] == is_taken(kits[..at], tray, part) }
 
     if kit.picks[tray] is some(pick) { is_used[pick.part] = true }
   }

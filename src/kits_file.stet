@@ -117,10 +117,10 @@ fn Intake.add(edit self, row: Row, trays: [Tray]) {
   if row.tray == "" or row.serial == "" { fail Problem.blank_part }
   at = @register.tray_position(row.tray)
   if row.rotation is none and trays[at].slot.kind.can_rotate { fail Problem.no_rotation }
-  label = @register.add_serial(row.serial)
+  appearance = @register.add_serial(row.serial)
   if kit.parts[at] is not none { fail Problem.second_part(row.kit, row.tray) }
 
-  kit.parts[at] = SavedPart { label, rotation: row.rotation else 0 }
+  kit.parts[at] = SavedPart { appearance, rotation: row.rotation else 0 }
 }
 
 // Whether the row is like 7,withdrawn,,,

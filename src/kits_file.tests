@@ -42,12 +42,12 @@ test "a kit's rows may be in any order, and any of them may have its mark" {
     SavedKit {
       number: 4,
       mark: :built,
-      parts: [SavedPart { label: "L1", rotation: 90 }, SavedPart { label: "R1" }],
+      parts: [SavedPart { appearance: "L1", rotation: 90 }, SavedPart { appearance: "R1" }],
     },
     SavedKit {
       number: 9,
       mark: :unmarked,
-      parts: [SavedPart { label: "L2" }, SavedPart { label: "R2" }],
+      parts: [SavedPart { appearance: "L2" }, SavedPart { appearance: "R2" }],
     },
     SavedKit { number: 12, mark: :withdrawn, parts: [none, none] },
   ]

@@ -101,6 +101,6 @@ test "the old matching agrees with a stable sort" (front: List<u8>, rear: List<u
   expect kits.size == min(front.size, rear.size)
   for at, values in [front, rear] {
     order = List.filled_by(values.size, part => part).sorted_by(part => values[part])
-    for number, kit in kits { expect kit.picks[at] == Pick { part: order[number] } }
+    for place, kit in kits { expect kit.picks[at] == Pick { part: order[place] } }
   }
 }

@@ -157,14 +157,14 @@ test "a serial can't look like no part at all" {
     == "line 2: on a card, this serial would look like no part at all"
 }
 
-data Listing { is_lens: Bool, number: Int } where 0 <= number < 12
+data Listing { is_lens: Bool, suffix: Int } where 0 <= suffix < 12
 
 test "a file is refused at its first repeated serial, and otherwise keeps its order" (
   listings: List<Listing>,
 ) {
   var rows: Text = header, lenses = List<Name>(), rings = List<Name>()
   for at, listing in listings {
-    serial = "S{listing.number}"
+    serial = "S{listing.suffix}"
     rows.add("{if listing.is_lens { "lens" } else { "ring" }},{serial},1,1,1,1,1\n")
     if lenses.has(serial) or rings.has(serial) {
       expect parse(singlet, rows) fails InvalidRow {
@@ -194,16 +194,16 @@ test "each tray of an accepted design gets its own rows, and has its own label" 
   spellings: [[Glyph; 3]; 2],
 ) {
   names = spellings.map(glyphs => glyphs.map(glyph => glyph.text).join(""))
-  labels =
+  appearances =
     spellings.map(glyphs => glyphs.map(glyph => glyph.looks_like).join("").words().list().join(" "))
   text = design_json(names.map(name => tray_json(name, :element, `{}`)), rotation_step: 1)
-  has_clear_labels = labels[0] != labels[1] and not labels.has("")
+  has_clear_names = appearances[0] != appearances[1] and not appearances.has("")
   accepted = design.parse(text) catch _ {
-    expect not has_clear_labels or names.any(name => name.starts_with(" ") or name.ends_with(" "))
+    expect not has_clear_names or names.any(name => name.starts_with(" ") or name.ends_with(" "))
     return
   }
 
-  expect has_clear_labels
+  expect has_clear_names
   batch = parse(accepted, "tray,serial,thickness\n{names[0]},A,0\n{names[1]},B,0\n")
   expect batch.trays.map(tray => tray.parts.map(part => part.serial)) == [["A"], ["B"]]
 }

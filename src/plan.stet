@@ -17,7 +17,7 @@ pub type Plan {
   claim every kit in @kits { has_allowed_rotations(kit, @batch) }
   claim @predictions.size == @kits.size
 
-// A kit has one entry for each tray, so it can't hold two parts from the same one.
+// A kit has one item in `picks` for each tray, so it can't hold two parts from the same one.
 spec fn has_required_parts(kit: Kit, trays: [Tray]) -> Bool {
   kit.picks.size == trays.size and every at, tray in trays {
     match kit.picks[at] {
@@ -111,13 +111,13 @@ fn has_no_repeats(kits: [Kit], tray: Size) -> Bool {
   claim result == uses_no_part_twice(kits, tray)
 
   var used = Set<Int>()
-  for number, kit in kits {
-    invariant every earlier in kits[..number] {
+  for at, kit in kits {
+    invariant every earlier in kits[..at] {
       if earlier.picks.get(tray) is some(some(taken)) { used.has(taken.part) }
     }
 
     invariant every part in used {
-      any earlier in 0..number {
+      any earlier in 0..at {
         kits[earlier].picks.get(tray) is some(some(taken)) and taken.part == part
       }
     }

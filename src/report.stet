@@ -68,9 +68,9 @@ fn cards(entries: [Entry]) -> Text {
 // What a card says, before it's laid out in columns.
 data Card { verdict: Text, parts: List<List<Text>>, errors: List<List<Text>> }
 
-fn card_for(plan: Plan, number: Size) -> Card {
-  require number < plan.kits.size
-  spec prediction = plan.predictions[number]
+fn card_for(plan: Plan, kit_at: Size) -> Card {
+  require kit_at < plan.kits.size
+  spec prediction = plan.predictions[kit_at]
   spec tolerances = plan.batch.tolerances
   claim result.verdict
     == if meets_every_tolerance(prediction, tolerances) { "PASS" } else { "FAIL" }
@@ -78,7 +78,7 @@ fn card_for(plan: Plan, number: Size) -> Card {
   // The card has the parts and the errors of the kit that its verdict is for.
   claim result.parts.size == plan.batch.trays.size
   claim every at, tray in plan.batch.trays {
-    result.parts[at] == part_row(tray, plan.kits[number].picks[at])
+    result.parts[at] == part_row(tray, plan.kits[kit_at].picks[at])
   }
 
   claim result.errors == error_rows(prediction, tolerances)
@@ -88,17 +88,17 @@ fn card_for(plan: Plan, number: Size) -> Card {
 
   trays = plan.batch.trays
   Card {
-    verdict: if passes(plan.predictions[number], plan.batch.tolerances) { "PASS" } else { "FAIL" },
-    parts: List.filled_by(trays.size, at => part_row(trays[at], plan.kits[number].picks[at])),
-    errors: error_rows(plan.predictions[number], plan.batch.tolerances),
+    verdict: if passes(plan.predictions[kit_at], plan.batch.tolerances) { "PASS" } else { "FAIL" },
+    parts: List.filled_by(trays.size, at => part_row(trays[at], plan.kits[kit_at].picks[at])),
+    errors: error_rows(plan.predictions[kit_at], plan.batch.tolerances),
   }
 }
 
 // What a card says in place of a serial, for a tray that the kit takes nothing from.
 pub const no_part = "(leave out)"
 
-fn part_row(tray: Tray, entry: Pick?) -> List<Text> {
-  claim result == match entry {
+fn part_row(tray: Tray, picked: Pick?) -> List<Text> {
+  claim result == match picked {
     some(pick)
       if tray.slot.kind is :element
         or (tray.parts[pick.part].wedge != 0.0 and tray.slot.sensitivity.wedge != 0.0) => [
@@ -110,7 +110,7 @@ fn part_row(tray: Tray, entry: Pick?) -> List<Text> {
     none => [tray.slot.name, no_part]
   }
 
-  pick = entry else return [tray.slot.name, no_part]
+  pick = picked else return [tray.slot.name, no_part]
   part = tray.parts[pick.part]
   var row: List<Text> = [tray.slot.name, part.serial]
 

@@ -192,8 +192,8 @@ test "a save replaces a file exactly when that erases nothing in the bench's own
   var rows = csv.rows(kits, ','), notes = List<Text>()
   for earlier, column in added.sorted_by(column => column.at) {
     at = column.at + earlier
-    for number, edit row in rows {
-      row.insert(at, if number == column.row { column.cell.text } else { "" })
+    for row_at, edit row in rows {
+      row.insert(at, if row_at == column.row { column.cell.text } else { "" })
     }
 
     rows[0][at] = column.heading.text

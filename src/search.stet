@@ -19,7 +19,7 @@ table Goal | margin_weight: F64 | shim_cost: F64 {
 const sweeps_per_round = 2
 const max_group_kits = 100
 
-// Rematching soon reaches kits that no single tray can improve. So a round first scrambles the kits
+// Dealing soon reaches kits that no single tray can improve. So a round first scrambles the kits
 // that fail, which have nothing to lose. Dealing shims first saves some lenses, and dealing them
 // last saves others, so the rounds take turns.
 pub fn rescue(
@@ -31,11 +31,11 @@ pub fn rescue(
 ) {
   scramble_failures(edit kits, batch, estimator, edit rng)
   order = batch.tray_order(shims_first: round % 2 == 1)
-  rematch(edit kits, :rescue, order, batch, estimator, edit rng)
+  deal_round(edit kits, :rescue, order, batch, estimator, edit rng)
 }
 
 pub fn polish(edit kits: List<Kit>, batch: Batch, estimator: Estimator, edit rng: random.Rng) {
-  rematch(edit kits, :polish, batch.tray_order(), batch, estimator, edit rng)
+  deal_round(edit kits, :polish, batch.tray_order(), batch, estimator, edit rng)
 }
 
 // Deals the failing kits' parts out among them at random, and at random rotations.
@@ -44,16 +44,16 @@ fn scramble_failures(edit kits: [Kit], batch: Batch, estimator: Estimator, edit 
 
   for tray in batch.tray_order() {
     step = batch.step_for(tray)
-    var entries = failing.map(at => kits[at].picks[tray])
-    rng.shuffle(edit entries)
+    var picks = failing.map(at => kits[at].picks[tray])
+    rng.shuffle(edit picks)
     for dealt, at in failing {
       rotation = rng.below(360 / step) * step
-      kits[at].picks[tray] = entries[dealt].map(pick => Pick { ..pick, rotation })
+      kits[at].picks[tray] = picks[dealt].map(pick => Pick { ..pick, rotation })
     }
   }
 }
 
-fn rematch(
+fn deal_round(
   edit kits: List<Kit>,
   goal: Goal,
   order: [Size],
@@ -65,14 +65,14 @@ fn rematch(
   dealt.parallel_each((_, edit group) => {
     for _ in 0..sweeps_per_round {
       if goal is :rescue and group.kits.all(kit => estimator.passes(kit)) { break }
-      for tray in order { rematch_tray(edit group, tray, goal, batch, estimator) }
+      for tray in order { deal_tray(edit group, tray, goal, batch, estimator) }
     }
   })
 
   for group in take dealt { kits.append(group.kits) }
 }
 
-fn rematch_tray(edit group: Group, tray: Size, goal: Goal, batch: Batch, estimator: Estimator) {
+fn deal_tray(edit group: Group, tray: Size, goal: Goal, batch: Batch, estimator: Estimator) {
   kind = batch.trays[tray].slot.kind
   step = batch.step_for(tray)
   parts = group.parts[tray]

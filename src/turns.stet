@@ -21,8 +21,8 @@ spec fn is_passing(plan: Plan, at: Int) -> Bool {
 
 // The kit has just the original's parts, all at 0°.
 spec fn is_unturned(kit: Kit, original: Kit) -> Bool {
-  kit.picks.size == original.picks.size and every at, entry in original.picks {
-    match (kit.picks[at], entry) {
+  kit.picks.size == original.picks.size and every at, picked in original.picks {
+    match (kit.picks[at], picked) {
       (some(pick), some(turned)) => pick.part == turned.part and pick.rotation == 0
       (none, none) => true
       else => false
@@ -55,7 +55,7 @@ pub fn skip(take plan: Plan) -> Plan {
 }
 
 fn without_turns(kit: Kit) -> Kit {
-  Kit { picks: kit.picks.map(entry => entry.map(pick => Pick { ..pick, rotation: 0 })) }
+  Kit { picks: kit.picks.map(picked => picked.map(pick => Pick { ..pick, rotation: 0 })) }
 }
 
 // Whether each kit passes. One whose errors are too large to predict fails, and as it spoils the

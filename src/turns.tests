@@ -15,7 +15,7 @@ fn elements(wedges: [F64]) -> Batch {
 fn outcome(wedges: [F64], rotations: [Int]) -> Text {
   batch = elements(wedges)
   skipped = skip(Plan.judge(batch, [turned_kit(0, rotations)]))
-  turns = skipped.kits[0].picks.filter_map(entry => entry.map(pick => "{pick.rotation}°"))
+  turns = skipped.kits[0].picks.filter_map(picked => picked.map(pick => "{pick.rotation}°"))
   "{turns.join(" ")} {skipped.predictions[0].lopsidedness}"
 }
 

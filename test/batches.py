@@ -8,8 +8,8 @@ COLUMNS = ["tray", "serial", *MEASUREMENTS, "wedge_angle"]
 SMALL_SIZES = [0, 1, 1, 2, 3, 5, 8, 8, 12, 12, 12, 20]
 
 
-def make_triplet_part(rng, tray, number):
-    part = {"tray": tray["name"], "serial": f"{tray['name']}-{number}"}
+def make_triplet_part(rng, tray, suffix):
+    part = {"tray": tray["name"], "serial": f"{tray['name']}-{suffix}"}
     if tray["kind"] == "shim":
         return part | {"thickness": round(rng.choice([10, 20, 30]) + rng.gauss(0, 0.3), 1)}
     if tray["kind"] == "spacer":
@@ -28,10 +28,10 @@ def make_trays(rng):
     kinds = ["element"] + rng.choices(["element", "spacer", "shim"], k=rng.randrange(6))
     rng.shuffle(kinds)
     trays = []
-    for number, kind in enumerate(kinds):
+    for at, kind in enumerate(kinds):
         sensitivity = {name: rng.choice([-2, -0.5, 0, 1, 1.5]) for name in MEASUREMENTS if rng.random() < 0.6}
         sorting = {"sort_by": rng.choice(MEASUREMENTS)} if rng.random() < 0.8 else {}
-        trays.append({"name": f"{kind}{number}", "kind": kind, "sensitivity": sensitivity} | sorting)
+        trays.append({"name": f"{kind}{at}", "kind": kind, "sensitivity": sensitivity} | sorting)
     return trays
 
 
@@ -42,13 +42,13 @@ def needed_columns(tray, part):
     return needed | {tray.get("sort_by", "thickness")}
 
 
-def make_part(rng, tray, number):
+def make_part(rng, tray, suffix):
     """Returns a part that may lack what its tray doesn't need. There are few values, so ties are common."""
     part = {name: rng.randint(-4, 4) / 4 for name in ["power", "thickness", "index"]}
     part |= {"wedge": rng.randint(0, 4) / 4, "wedge_angle": rng.randint(-360, 360)}
     needed = needed_columns(tray, part)
     measured = {name: value for name, value in part.items() if name in needed or rng.random() < 0.5}
-    return {"tray": tray["name"], "serial": f"{tray['name']}-{number}"} | measured
+    return {"tray": tray["name"], "serial": f"{tray['name']}-{suffix}"} | measured
 
 
 def design_of(trays, focus, lopsidedness, rotation_step):
@@ -59,14 +59,14 @@ def triplet_batch(rng, tray_sizes, focus, lopsidedness, rotation_step):
     """Returns a design with the example's trays, and rows that are grouped by tray."""
     trays = json.loads(TRIPLET)["trays"]
     sized = zip(trays, tray_sizes, strict=True)
-    rows = [make_triplet_part(rng, tray, number) for tray, size in sized for number in range(size)]
+    rows = [make_triplet_part(rng, tray, suffix) for tray, size in sized for suffix in range(size)]
     return design_of(trays, focus, lopsidedness, rotation_step), rows
 
 
 def random_batch(rng, tray_sizes):
     """Returns a made-up design, and shuffled rows. Each tray's size is drawn from those given."""
     trays = make_trays(rng)
-    rows = [make_part(rng, tray, number) for tray in trays for number in range(rng.choice(tray_sizes))]
+    rows = [make_part(rng, tray, suffix) for tray in trays for suffix in range(rng.choice(tray_sizes))]
     rng.shuffle(rows)
     tolerances = rng.choice([0, 0.5, 1, 2, 100]), rng.choice([0, 0.5, 1, 2, 100])
     return design_of(trays, *tolerances, rng.choice([1, 30, 45, 120, 180, 360])), rows
@@ -78,8 +78,8 @@ def shimmed_batch(rng, kit_count):
     rng.shuffle(kinds)
     trays = [{"name": f"{kind}{at}", "kind": kind, "sensitivity": {"thickness": 1}} for at, kind in enumerate(kinds)]
     rows = [
-        {"tray": tray["name"], "serial": f"{tray['name']}-{number}", "thickness": rng.randint(-99, 99)}
+        {"tray": tray["name"], "serial": f"{tray['name']}-{suffix}", "thickness": rng.randint(-99, 99)}
         for tray in trays
-        for number in range(kit_count if tray["kind"] == "element" else kit_count + 2)
+        for suffix in range(kit_count if tray["kind"] == "element" else kit_count + 2)
     ]
     return design_of(trays, rng.choice([0, 1]), 1, 90), rows
