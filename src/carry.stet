@@ -2,7 +2,7 @@
 import ./batch { Batch, Tray, has_unique_serials }
 import ./kit { Degrees, Kit, KitNumber, Pick, unused_parts }
 import ./label
-import ./plan { Plan, passes, serial_in, was_predicted }
+import ./plan { Plan, serial_in, was_predicted }
 
 // What the bench wrote against a kit.
 pub type Mark = unmarked | built | withdrawn
@@ -111,7 +111,7 @@ pub fn over(batch: Batch, saved: [SavedKit]) -> Carryover {
       if earlier.is_built { kits.has(earlier) }
     }
 
-    if each.is_built or passes(today.predictions[at], batch.tolerances) { kits.push(each) }
+    if each.is_built or today.kit_passes(at) { kits.push(each) }
   }
 
   numbers = Set.of(kits.map(each => each.number))

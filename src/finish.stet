@@ -4,14 +4,14 @@ import ./design { RotationStep }
 import ./estimate { Estimator, add, direction, opposing_rotation }
 import ./kit { Kit, Pick, unused_parts }
 import ./legacy { Effect }
-import ./plan { Plan, passes }
+import ./plan { Plan }
 
 // A failing kit loses all of its shims, and a passing kit any one or two that it passes without.
 pub fn drop_needless_shims(plan: Plan, estimator: Estimator) -> List<Kit> {
   shim_trays = plan.batch.tray_order().filter(at => not plan.batch.trays[at].slot.kind.is_required)
   var kits = copy plan.kits
   for at, edit kit in kits {
-    if passes(plan.predictions[at], plan.batch.tolerances) {
+    if plan.kit_passes(at) {
       while with_fewer_shims(kit, shim_trays, estimator) is some(lighter) { kit = lighter }
     } else {
       for tray in shim_trays { kit.picks[tray] = none }
@@ -40,9 +40,7 @@ fn with_fewer_shims(kit: Kit, shim_trays: [Size], estimator: Estimator) -> Kit? 
 pub fn use_leftovers(plan: Plan, estimator: Estimator) -> List<Kit> {
   trays = plan.batch.trays
   var kits = copy plan.kits
-  var failing = List
-    .filled_by(kits.size, at => at)
-    .filter(at => not passes(plan.predictions[at], plan.batch.tolerances))
+  var failing = List.filled_by(kits.size, at => at).filter(at => not plan.kit_passes(at))
 
   for tray in plan.batch.tray_order() {
     var vacancies = failing

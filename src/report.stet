@@ -6,7 +6,7 @@ import ./design { Tolerances }
 import ./kit { Pick, unused_parts }
 import ./legacy { Prediction }
 import ./matching { Comparison }
-import ./plan { Plan, is_centered, is_in_focus, meets_every_tolerance, passes }
+import ./plan { Plan, is_centered, is_in_focus, meets_every_tolerance }
 import ./roster { Entry, Origin }
 
 // `carried` is none unless the run is resumed.
@@ -88,7 +88,7 @@ fn card_for(plan: Plan, kit_at: Size) -> Card {
 
   trays = plan.batch.trays
   Card {
-    verdict: if passes(plan.predictions[kit_at], plan.batch.tolerances) { "PASS" } else { "FAIL" },
+    verdict: if plan.kit_passes(kit_at) { "PASS" } else { "FAIL" },
     parts: List.filled_by(trays.size, at => part_row(trays[at], plan.kits[kit_at].picks[at])),
     errors: error_rows(plan.predictions[kit_at], plan.batch.tolerances),
   }

@@ -1,14 +1,14 @@
 // The kits of a run under their numbers. The cards and the kits file are both written from this.
 import ./carry { Carryover }
 import ./kit { KitNumber }
-import ./plan { Plan, passes }
+import ./plan { Plan }
 
 pub type Origin = new | kept | built
 
 // The kit is at position `at` in the plan.
 pub data Entry { number: KitNumber, origin: Origin, plan: read Plan, at: Size }
 
-pub fn Entry.is_passing(self) -> Bool { passes(@plan.predictions[@at], @plan.batch.tolerances) }
+pub fn Entry.is_passing(self) -> Bool { @plan.kit_passes(@at) }
 
 pub data OutOfNumbers {}
 
@@ -53,9 +53,7 @@ fn of_carried(carried: Carryover) -> List<Entry> {
 // The kits are numbered on from `highest`, and those that pass get the lower numbers.
 pub fn of_new(plan: Plan, highest: Int = 0) -> List<Entry> {
   if highest.checked_add(plan.kits.size) is none { fail OutOfNumbers {} }
-  order = List
-    .filled_by(plan.kits.size, at => Size(at))
-    .sorted_by(at => not passes(plan.predictions[at], plan.batch.tolerances))
+  order = List.filled_by(plan.kits.size, at => Size(at)).sorted_by(at => not plan.kit_passes(at))
 
   List.filled_by(order.size, place => Entry {
     number: highest + place + 1,
