@@ -142,9 +142,10 @@ columns of its own for notes, and the file can still be resumed, but **a saved f
 columns.** So `--save` refuses to replace a file that has notes. Save to a new file instead, which won't have
 them, and resume from that one next time.
 
-`--save` also refuses any file that already exists, unless it's the one being resumed. If the save fails, or
-that file has changed during the run, the exit code is 3 and no cards are printed. A run that gives `--save`
-or `--resume` twice is refused, even with the same file, though `--skip-turns` may be repeated.
+`--save` also refuses any file that already exists, unless it's the one being resumed. If that file changes
+during the run, it's left alone. Then, or if the save fails, the exit code is 3 and no cards are printed.
+A run that gives `--save` or `--resume` twice is refused, even with the same file, though `--skip-turns` may
+be repeated.
 
 ## Skipping turns
 

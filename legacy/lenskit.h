@@ -1,8 +1,8 @@
 /* lenskit: predicts the errors of a lens assembly from its measured parts, and pairs parts
  * in sorted order.
  *
- * This stands in for the factory's old module (see NOTES.md). It knows nothing of the command that
- * calls it, and keeps no state. Errors are in microns, and angles in degrees clockwise.
+ * This stands in for the factory's old module (see README.md). It knows nothing of the command
+ * that calls it, and keeps no state. Errors are in microns, and angles in degrees clockwise.
  */
 #ifndef LENSKIT_H
 #define LENSKIT_H
