@@ -26,7 +26,8 @@ pub fn each_row<Row: csv.Csv + Owned, Problem>(
 ) {
   var reader = csv.named_reader(text, ',')
 
-  // This trims line breaks too. Such a name is refused later, when there's a row to decode.
+  // Unlike `column_name`, this lets a line break around a heading pass. Decoding then refuses the
+  // first row, with a message that shows the line break.
   for column in required {
     if not reader.names.any(name => name.trim() == column) { fail MissingColumn { column } }
   }
